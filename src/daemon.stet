@@ -1,0 +1,31 @@
+// Starts the daemon's parts, and stops them at a signal.
+import error
+import file_details
+import io
+import net
+import semaphore
+import sockets
+import unix
+import ./protocol
+import ./server { Server }
+import ./store { Held, Latest, Writing }
+
+const shutdown_grace = 10s
+
+pub fn run(folder: Path, head_office_user: Int?) {
+  file_details.make_folder(folder, 0o750) catch io.Error { reason: :exists, .. } {}
+
+  // The system releases the lock however this process ends, so it's never left stale.
+  _lock = io.lock("{folder}/lock", 0s) catch io.Error { reason: :busy, .. } {
+    fail error.other("another daemon is using {folder.display()}")
+  }
+
+  book = store.load(folder)
+  listener = net.listen_at(protocol.socket_in(folder))
+  file_details.chmod(protocol.socket_in(folder), 0o660)
+  server = Server { folder, head_office_user: head_office_user else Process.user() }
+
+  with Latest = Held.new(book), Writing = semaphore.Semaphore.new(1) {
+    _ = sockets.until_signal([:term, :int, :hup], shutdown_grace, () => server.serve(listener))
+  }
+}

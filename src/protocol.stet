@@ -1,0 +1,19 @@
+// What goes over the socket: one line of JSON with a Request, and then one with a Reply.
+import json { Json }
+import ./menu { Menu, Name }
+
+// This has room for a menu of over 100,000 items.
+pub const max_request_bytes = 16 << 20
+
+pub type Request = publish(Publication)
+
+pub data Publication { menu: Menu, author: Name }
+
+pub Request is Json { tag = :member("do") }
+
+// Each case holds text for a person. After `:failed`, the request may have taken effect.
+pub type Reply = done(Text) | refused(Text) | failed(Text)
+
+pub Reply is Json
+
+pub fn socket_in(folder: Path) -> Path { "{folder}/socket" }

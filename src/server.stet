@@ -1,0 +1,64 @@
+// Answers the requests that arrive on the socket.
+import json
+import net
+import sockets
+import streams
+import system
+import tasks
+import ./protocol { Publication, Reply, Request }
+import ./refusal { Refusal, refuse }
+import ./store
+
+const max_clients = 64
+const client_timeout = 10s
+
+pub data Server { folder: Path, head_office_user: Int }
+
+pub fn Server.serve(self, listener: net.Conn) {
+  tasks.workers(
+    max_tasks: max_clients,
+    () => listener.next_client(),
+    client => @serve_client(client) catch e { Log.line("dropped a client: {e}") },
+  )
+}
+
+fn Server.serve_client(self, client: net.Conn) {
+  // This has to come from the kernel, since a request can name any author.
+  is_head_office =
+    Sockets.peer_credentials(client) is :known(peer) and peer.user == @head_office_user
+
+  var lines = streams.LineReader.new(protocol.max_request_bytes)
+  if not tasks.limit_waits(client_timeout, () => client.next_line(edit lines)) { return }
+  reply = @reply_to(lines.line(), is_head_office)
+  tasks.limit_waits(client_timeout, () => client.add("{json.encode(reply)}\n"))
+}
+
+fn Server.reply_to(self, line: [u8], is_head_office: Bool) -> Reply {
+  request = json.decode_strict<Request>(line) catch e { return :refused("bad request: {e}") }
+  text = @answer(request, is_head_office) catch e {
+    if e is Refusal(refusal) { return :refused(refusal.reason) }
+    Log.line("couldn't save: {e}")
+    return :failed("couldn't save: {e}")
+  }
+
+  :done(text)
+}
+
+fn Server.answer(self, request: Request, is_head_office: Bool) -> Text {
+  match request {
+    :publish(publication) => {
+      if not is_head_office { fail refuse("only head office's user may publish the menu") }
+      @publish(publication)
+    }
+  }
+}
+
+fn Server.publish(self, publication: Publication) -> Text {
+  summary = store.update(@folder, (edit book) => {
+    book.publish(publication.menu)
+    "{publication.author} published a menu of {book.menu.size.with_noun("item", "items")}"
+  })
+
+  Log.line(system.unquoted_line(summary))
+  summary
+}
