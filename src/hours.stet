@@ -1,0 +1,90 @@
+// When a change is in force, and when that can next change.
+import json { Json }
+import zone { Zone }
+
+const minutes_per_day = 1440
+const micros_per_second = 1_000_000
+const micros_per_minute = 60_000_000
+
+// A moment, and how far ahead of UTC the branch's clocks are at that moment.
+pub data Instant { moment: Moment, offset: zone.OffsetSeconds }
+
+pub fn Instant.in_zone(moment: Moment, local: Zone) -> Instant {
+  Instant { moment, offset: local.offset_at(moment).seconds }
+}
+
+// Counts from the start of 1970 by the branch's clocks.
+fn Instant.local_micros(self) -> Int { @moment.micros() + @offset * micros_per_second }
+
+fn Instant.local_minute(self) -> Int { @local_micros().floor_div(micros_per_minute) }
+
+pub type Weekday = mon | tue | wed | thu | fri | sat | sun
+pub type Weekdays = List<Weekday> where it.size > 0, "needs at least one day"
+pub type MinuteOfDay = Int where 0 <= it < minutes_per_day
+
+// A window that opens on each of `days`. If `closes` isn't after `opens`, it's on the next day.
+pub data Weekly { days: Weekdays, opens: MinuteOfDay, closes: MinuteOfDay }
+
+// From `starts` up to but not including `ends`, and within that, only while `weekly` is open.
+pub data Hours { starts: Moment, ends: Moment?, weekly: Weekly? }
+
+pub Hours is Json
+
+// Days count from January 1, 1970, which was a Thursday.
+fn Weekly.opens_on(self, day: Int) -> Bool { @days.has(Weekday.all[(day.floor_mod(7) + 3) % 7]) }
+
+// Whether the window that opens on `day` includes `minute`.
+spec fn Weekly.window_has(self, day: Int, minute: Int) -> Bool {
+  closing_day = if @closes > @opens { day } else { day + 1 }
+  day * minutes_per_day + @opens <= minute < closing_day * minutes_per_day + @closes
+}
+
+fn Weekly.is_open(self, at: Instant) -> Bool {
+  claim result == any day: Int { @window_has(day, at.local_minute()) and @opens_on(day) }
+
+  today = at.local_minute().floor_div(minutes_per_day)
+  minute = at.local_minute().floor_mod(minutes_per_day)
+  if @opens < @closes { return @opens_on(today) and @opens <= minute < @closes }
+  (@opens_on(today) and minute >= @opens) or (@opens_on(today - 1) and minute < @closes)
+}
+
+// Returns how long it is until the clocks next show `minute`, unless they're changed meanwhile.
+fn Instant.time_until(self, minute: MinuteOfDay) -> Duration {
+  claim 0s < result <= 24h
+
+  micros_per_day = minutes_per_day * micros_per_minute
+  since = (@local_micros() - minute * micros_per_minute).floor_mod(micros_per_day)
+  1us * (micros_per_day - since)
+}
+
+pub fn Hours.has_ended(self, now: Moment) -> Bool { @ends is some(end) and now >= end }
+
+pub fn Hours.include(self, at: Instant) -> Bool {
+  claim if at.moment < @starts or (@ends is some(end) and at.moment >= end) { not result }
+  claim if @starts <= at.moment and not @has_ended(at.moment) {
+    result == (@weekly?.is_open(at) else true)
+  }
+
+  if at.moment < @starts or @has_ended(at.moment) { return false }
+  if @weekly is some(weekly) { weekly.is_open(at) } else { true }
+}
+
+// Returns how long it is until these hours may next begin or end, or `forever` if they're settled.
+// It doesn't allow for a change of the clocks.
+pub fn Hours.time_to_boundary(self, now: Instant) -> Duration {
+  claim result > 0s
+
+  if @has_ended(now.moment) { return forever }
+  if now.moment < @starts { return @starts - now.moment }
+  to_end = if @ends is some(end) { end - now.moment } else { forever }
+  weekly = @weekly else return to_end
+  min(to_end, min(now.time_until(weekly.opens), now.time_until(weekly.closes)))
+}
+
+// Sleeping until the boundary never misses the beginning or the end of a change.
+pub proof fn nothing_happens_before_the_boundary(hours: Hours, now: Instant, later: Instant) {
+  require later.offset == now.offset, now.moment <= later.moment
+  require later.moment - now.moment < hours.time_to_boundary(now)
+
+  claim hours.include(later) == hours.include(now)
+}
