@@ -48,7 +48,9 @@ pub fn Change.outranks(self, other: Change) -> Bool {
   claim if @scope is not :item(_) and other.scope is :item(_) { not result }
   claim if @scope is not :all and other.scope is :all { result }
   claim if @scope is :all and other.scope is not :all { not result }
-  claim if (@scope, other.scope) is (:all, :all) | (:category(_), :category(_)) | (:item(_), :item(_)) {
+  claim if (@scope, other.scope) is (:all, :all)
+      | (:category(_), :category(_))
+      | (:item(_), :item(_)) {
     result == (@id > other.id)
   }
 

@@ -1,10 +1,13 @@
 // Works out the menu for any moment, from head office's menu and the changes alone.
+import json { Json }
 import ./changes { Aspect, Change, Effect }
 import ./hours { Instant }
 import ./menu { Item, Menu, Money, Name, Price }
 
 // What the registers show for one item.
 pub data Listing { price: Price, is_available: Bool }
+
+pub Listing is Json { is_available as "available" }
 
 pub type Listings = Map<Name, Listing>
 
