@@ -2,7 +2,7 @@
 import json { Json }
 import zone { Zone }
 
-const minutes_per_day = 1440
+pub const minutes_per_day = 1440
 const micros_per_second = 1_000_000
 const micros_per_minute = 60_000_000
 
@@ -26,7 +26,8 @@ pub type MinuteOfDay = Int where 0 <= it < minutes_per_day
 pub data Weekly { days: Weekdays, opens: MinuteOfDay, closes: MinuteOfDay }
 
 // From `starts` up to but not including `ends`, and within that, only while `weekly` is open.
-pub data Hours { starts: Moment, ends: Moment?, weekly: Weekly? }
+// Hours that begin at once have no `starts`, so that setting the clock back can't suspend them.
+pub data Hours { starts: Moment?, ends: Moment?, weekly: Weekly? }
 
 pub Hours is Json
 
@@ -60,12 +61,13 @@ fn Instant.time_until(self, minute: MinuteOfDay) -> Duration {
 pub fn Hours.has_ended(self, now: Moment) -> Bool { @ends is some(end) and now >= end }
 
 pub fn Hours.include(self, at: Instant) -> Bool {
-  claim if at.moment < @starts or (@ends is some(end) and at.moment >= end) { not result }
-  claim if @starts <= at.moment and not @has_ended(at.moment) {
-    result == (@weekly?.is_open(at) else true)
-  }
+  claim result
+    == ((@starts else at.moment) <= at.moment
+      and (@ends is not some(end) or at.moment < end)
+      and (@weekly?.is_open(at) else true))
 
-  if at.moment < @starts or @has_ended(at.moment) { return false }
+  if @starts is some(start) and at.moment < start { return false }
+  if @has_ended(at.moment) { return false }
   if @weekly is some(weekly) { weekly.is_open(at) } else { true }
 }
 
@@ -75,7 +77,7 @@ pub fn Hours.time_to_boundary(self, now: Instant) -> Duration {
   claim result > 0s
 
   if @has_ended(now.moment) { return forever }
-  if now.moment < @starts { return @starts - now.moment }
+  if @starts is some(start) and now.moment < start { return start - now.moment }
   to_end = if @ends is some(end) { end - now.moment } else { forever }
   weekly = @weekly else return to_end
   min(to_end, min(now.time_until(weekly.opens), now.time_until(weekly.closes)))

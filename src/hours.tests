@@ -6,7 +6,7 @@ fn moment(text: Str) -> Moment { time.parse("2027-{text}Z") else panic("that's a
 
 fn utc(text: Str) -> Instant { Instant { moment: moment(text), offset: 0 } }
 
-fn every_week(weekly: Weekly) -> Hours { Hours { starts: Moment.epoch(), ends: none, weekly } }
+fn every_week(weekly: Weekly) -> Hours { Hours { starts: none, ends: none, weekly } }
 
 const lunch = Weekly { days: [:mon, :fri], opens: 11 * 60 + 30, closes: 14 * 60 }
 

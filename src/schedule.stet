@@ -1,0 +1,114 @@
+// Times and hours as people write them, in the branch's time zone.
+import time { TimeOfDay }
+import zone { LocalTime, Zone }
+import ./hours { Hours, MinuteOfDay, Weekday, Weekdays, Weekly }
+import ./refusal { refuse }
+
+// A change's hours, as its author wrote them.
+pub data Schedule {
+  from: Text? = none,
+  until: Text? = none,
+  hours: Text? = none,
+  days: Text? = none,
+}
+
+pub fn Schedule.read(self, now: Moment, local: Zone) -> Hours {
+  weekly = read_weekly(@hours, @days)
+  if @until is none and weekly is none { fail refuse("a change needs --until, --hours or --days") }
+
+  // "From 11:30 until 14:00" still means today when it's said at 11:35.
+  if @from is some(from)
+      and TimeOfDay.parse(from) is some(opens)
+      and @until is some(until)
+      and TimeOfDay.parse(until) is some(closes) {
+    ends = next_showing(closes, now, local)
+    date = plus_days(local.to_local(ends).date, if opens < closes { 0 } else { -1 })
+    return Hours { starts: showings(LocalTime { date, time: opens }, local)[0], ends, weekly }
+  }
+
+  starts: Moment? = if @from is some(from) { read_moment(from, now, local) } else { none }
+  until = @until else return Hours { starts, ends: none, weekly }
+  Hours { starts, ends: read_moment(until, starts else now, local), weekly }
+}
+
+// A time of day or a length of time is counted from `base`.
+pub fn read_moment(text: Str, base: Moment, local: Zone) -> Moment {
+  moment = if TimeOfDay.parse(text) is some(time_of_day) {
+    next_showing(time_of_day, base, local)
+  } else if read_local_time(text) is some(wall) {
+    showings(wall, local)[0]
+  } else if time.parse_duration(text) is some(length) {
+    whole_second(base) + length
+  } else {
+    time.parse(text) else fail refuse("{text} isn't a time, such as 14:00, 2027-03-01T14:00 or 90m")
+  }
+
+  // Dates are saved with four digits for the year.
+  if not (time.min_millis <= moment.ms() <= time.max_millis) {
+    fail refuse("{text} is too far off")
+  }
+
+  moment
+}
+
+pub fn whole_second(moment: Moment) -> Moment { moment - (moment - Moment.epoch()) % 1s }
+
+fn read_local_time(text: Str) -> LocalTime? {
+  (date, rest) = text.cut(if text.has('T') { 'T' } else { ' ' })
+  LocalTime { date: try time.Date.parse(date), time: try TimeOfDay.parse(try rest) }
+}
+
+// Returns when the clocks show `wall`, in order. If they jump over it, that's the time of the jump.
+fn showings(wall: LocalTime, local: Zone) -> List<Moment> {
+  match local.to_moment(wall) {
+    :unique(moment) => [moment]
+    :ambiguous(first, second) => [first, second]
+    :skipped(before, _) => [local.next_change(before) else panic("the clocks jumped")]
+  }
+}
+
+fn next_showing(time_of_day: TimeOfDay, after: Moment, local: Zone) -> Moment {
+  var date = local.to_local(after).date
+  loop {
+    moments = showings(LocalTime { date, time: time_of_day }, local)
+    if moments.first_where(moment => moment > after) is some(next) { return next }
+    date = plus_days(date, 1)
+  }
+}
+
+fn plus_days(date: time.Date, days: Int) -> time.Date {
+  date.plus_days(days) else fail refuse("{date} is too far off")
+}
+
+fn read_weekly(window: Str?, days: Str?) -> Weekly? {
+  if window is none and days is none { return none }
+  (opens, closes) = read_window(window else "00:00-24:00")
+    else fail refuse("--hours takes two times, such as 11:30-14:00")
+  weekdays =
+    read_days(days else "mon-sun") else fail refuse("--days takes days such as mon-fri or sat,sun")
+  Weekly { days: weekdays, opens, closes }
+}
+
+fn read_window(text: Str) -> (MinuteOfDay, MinuteOfDay)? {
+  (opens, some(closes)) = text.cut('-') else return none
+  (try read_minute(opens), if closes == "24:00" { 0 } else { try read_minute(closes) })
+}
+
+fn read_minute(text: Str) -> MinuteOfDay? {
+  time_of_day = try TimeOfDay.parse(text)
+  if time_of_day.second != 0 or time_of_day.ms != 0 { return none }
+  time_of_day.hour * 60 + time_of_day.minute
+}
+
+// A range may wrap around the end of the week, as fri-mon does.
+fn read_days(text: Str) -> Weekdays? {
+  var chosen = Set<Weekday>()
+  for part in text.lower_ascii().split(',') {
+    (first_name, last_name) = part.cut('-')
+    first = Int(try Weekday.from_name(first_name))
+    last = Int(try Weekday.from_name(last_name else first_name))
+    for step in 0..=(last - first).floor_mod(7) { chosen.add(Weekday.all[(first + step) % 7]) }
+  }
+
+  Weekdays.of(Weekday.all.filter(day => chosen.has(day)))
+}

@@ -1,0 +1,64 @@
+import tzdata
+import ./refusal { Refusal }
+
+fn new_york() -> Zone { tzdata.load("America/New_York") else panic("that's a zone") }
+
+fn at(text: Str) -> Moment { time.parse("2027-{text}") else panic("that's a time") }
+
+fn read_at_noon(schedule: Schedule) -> Hours {
+  schedule.read(at("03-01T12:00:00-05:00"), new_york())
+}
+
+fn end_of(until: Str) -> Moment? { read_at_noon(Schedule { until }).ends }
+
+test end_of {
+  "14:00"                => at("03-01T14:00:00-05:00")
+  "06:00"                => at("03-02T06:00:00-05:00")
+  "12:00"                => at("03-02T12:00:00-05:00")
+  "90m"                  => at("03-01T13:30:00-05:00")
+  "2027-07-04 09:00"     => at("07-04T09:00:00-04:00")
+  "2027-07-04T09:00"     => at("07-04T09:00:00-04:00")
+  "2027-07-04T09:00:00Z" => at("07-04T09:00:00Z")
+  "2027-03-14T02:30"     => at("03-14T03:00:00-04:00")
+  "2027-11-07T01:30"     => at("11-07T01:30:00-04:00")
+}
+
+test "a time of day is the next one even in the hour that's repeated" {
+  expect read_moment("01:30", at("11-07T01:10:00-05:00"), new_york()) == at("11-07T01:30:00-05:00")
+}
+
+test "an end is counted from the start" {
+  hours = read_at_noon(Schedule { from: "2027-03-05T22:00", until: each("02:00", "4h") })
+  expect hours.starts == at("03-05T22:00:00-05:00") and hours.ends == at("03-06T02:00:00-05:00")
+}
+
+test "two times of day mean the first such stretch that isn't over" {
+  begun = read_at_noon(Schedule { from: "11:30", until: "14:00" })
+  expect begun.starts == at("03-01T11:30:00-05:00") and begun.ends == at("03-01T14:00:00-05:00")
+  night = read_at_noon(Schedule { from: "22:00", until: "02:00" })
+  expect night.starts == at("03-01T22:00:00-05:00") and night.ends == at("03-02T02:00:00-05:00")
+}
+
+test "hours default to every day, and days to the whole day" {
+  expect read_at_noon(Schedule { hours: "11:30-14:00" }).weekly
+    == Weekly { days: [:mon, :tue, :wed, :thu, :fri, :sat, :sun], opens: 690, closes: 840 }
+  expect read_at_noon(Schedule { days: "Sat-mon,wed,sun" }).weekly
+    == Weekly { days: [:mon, :wed, :sat, :sun], opens: 0, closes: 0 }
+}
+
+test "a schedule that can't be read, or never ends, is refused" {
+  schedule = each(
+    Schedule {},
+    Schedule { from: "14:00" },
+    Schedule { until: "morning" },
+    Schedule { until: "2027-03-02" },
+    Schedule { until: "9000y" },
+    Schedule { until: "9999-12-31T23:00" },
+    Schedule { from: "9999-12-31T12:00", until: "06:00" },
+    Schedule { hours: "11:30" },
+    Schedule { hours: "11:30:10-14:00" },
+    Schedule { days: "" },
+    Schedule { days: "mon-" },
+  )
+  expect read_at_noon(schedule) fails Refusal { .. }
+}
