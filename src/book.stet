@@ -1,18 +1,97 @@
 // All that the daemon has been told, which is all that it saves.
 import json { Json }
-import ./menu { Menu }
+import ./changes { Change, Effect, Scope }
+import ./hours { Hours }
+import ./menu { Menu, Name }
 import ./refusal { refuse }
 
 pub type Book {
   // This is empty only until head office first publishes.
   pub readonly menu: Menu = Map(),
+  pub readonly changes: List<Change> = [],
+  pub readonly last_id: Int = 0,
 }
+  // An id is never used twice, and a newer change has a higher one.
+  claim every change in @changes { change.id <= @last_id }
 
 pub Book is Json { is_saved = true }
 
 pub fn Book.new() -> Book { Book {} }
 
 pub fn Book.publish(edit self, take menu: Menu) {
+  claim @changes == old @changes
+  claim fails == (old menu).is_empty()
+  claim identical(@menu, if succeeds { old menu } else { old @menu })
+
   if menu.is_empty() { fail refuse("the menu has no items") }
   @menu = menu
+}
+
+pub fn Book.require_menu(self) {
+  if @menu.is_empty() { fail refuse("head office hasn't published a menu yet") }
+}
+
+// This also forgets the changes that have ended, so that the book doesn't grow forever.
+pub fn Book.add(
+  edit self,
+  scope: Scope,
+  effect: Effect,
+  hours: Hours,
+  author: Name,
+  now: Moment,
+) -> Change {
+  claim identical(@menu, old @menu)
+  claim every change in old @changes { change.hours.has_ended(now) or @changes.has(change) }
+  claim if succeeds { @changes.has(result) and result.id > old @last_id }
+  claim if fails { identical(self, old self) }
+
+  @require_menu()
+  check_scope(@menu, scope)
+  check_price(@menu, scope, effect)
+  check_hours(hours, now)
+
+  @last_id += 1
+  change = Change { id: @last_id, scope, effect, hours, author }
+  @changes.retain(other => not other.hours.has_ended(now))
+  @changes.push(change)
+  change
+}
+
+pub fn Book.cancel(edit self, id: Int, now: Moment) -> Change {
+  claim identical(@menu, old @menu)
+  claim @changes
+    == if succeeds { (old @changes).filter(change => change.id != id) } else { old @changes }
+
+  canceled = copy (@changes.first_where(
+    change => change.id == id and not change.hours.has_ended(now)
+  ) else fail refuse("there's no change {id}, or it's already over"))
+  @changes.retain(change => change.id != id)
+  canceled
+}
+
+fn check_scope(menu: Menu, scope: Scope) {
+  match scope {
+    :all => {}
+    :item(name) => if not menu.has(name) { fail refuse("the menu has no item named {name}") }
+    :category(name) => if not menu.any((_, item) => item.category == name) {
+      fail refuse("the menu has no category named {name}")
+    }
+  }
+}
+
+// A named price that's out of bounds is probably a slip, so it's refused and not quietly moved.
+fn check_price(menu: Menu, scope: Scope, effect: Effect) {
+  :price(price) = effect else return
+  for name, item in menu {
+    if scope.covers(name, item) and not (item.min <= price <= item.max) {
+      fail refuse("{name} has to cost from {item.min} to {item.max}")
+    }
+  }
+}
+
+fn check_hours(hours: Hours, now: Moment) {
+  if hours.has_ended(now) { fail refuse("those hours are already over") }
+  if hours.starts is some(start) and hours.has_ended(start) {
+    fail refuse("a change has to end after it starts")
+  }
 }

@@ -4,7 +4,7 @@ import ./hours { Hours }
 import ./menu { Item, Name, Price }
 
 pub type Hundredths = Decimal(2)
-pub type Percent = Hundredths where 0 < it <= 100, "has to be above 0% and at most 100%"
+pub type Percent = Hundredths where 0 <= it <= 100, "has to be from 0 to 100"
 
 pub type Scope = all | category(Name) | item(Name)
 

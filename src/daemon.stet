@@ -5,7 +5,9 @@ import io
 import net
 import semaphore
 import sockets
+import system
 import unix
+import zone
 import ./protocol
 import ./server { Server }
 import ./store { Held, Latest, Writing }
@@ -20,10 +22,11 @@ pub fn run(folder: Path, head_office_user: Int?) {
     fail error.other("another daemon is using {folder.display()}")
   }
 
+  local = zone.local(system.time_zone())
   book = store.load(folder)
   listener = net.listen_at(protocol.socket_in(folder))
   file_details.chmod(protocol.socket_in(folder), 0o660)
-  server = Server { folder, head_office_user: head_office_user else Process.user() }
+  server = Server { folder, head_office_user: head_office_user else Process.user(), local }
 
   with Latest = Held.new(book), Writing = semaphore.Semaphore.new(1) {
     _ = sockets.until_signal([:term, :int, :hup], shutdown_grace, () => server.serve(listener))

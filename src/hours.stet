@@ -2,7 +2,7 @@
 import json { Json }
 import zone { Zone }
 
-pub const minutes_per_day = 1440
+const minutes_per_day = 1440
 const micros_per_second = 1_000_000
 const micros_per_minute = 60_000_000
 

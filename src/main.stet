@@ -3,11 +3,13 @@ import cli
 import io
 import settings
 import system
+import ./changes { Effect, Hundredths, Percent, Scope }
 import ./client
 import ./daemon
-import ./menu { Name }
-import ./protocol { Publication, Request }
+import ./menu { Money, Name, Price }
+import ./protocol { Cancellation, Draft, Publication, Request }
 import ./refusal { Refusal, refuse }
+import ./schedule { Schedule }
 
 // Layers a branch's timed price and availability changes over head office's menu.
 data Options {
@@ -18,9 +20,26 @@ data Options {
 type Command =
   | serve(Serve)                     // run the daemon
   | publish(file: cli.File, Signed)  // replace head office's menu with a CSV file
+  // take a share, such as 20%, or an amount off head office's price
+  | discount(amount: Text, Terms)
+  | price(price: Price, Terms)  // charge this price
+  | sold_out(Terms)             // stop selling
+  | available(Terms)            // keep selling, despite a wider or older sold-out
+  | cancel(id: Int, Signed)     // end a change now
 
 data Serve {
   head_office_user: u32?,  // the user id that may publish, if it isn't the daemon's own
+}
+
+data Terms {
+  item: Name?,      // the change is for this item
+  category: Name?,  // or for this category
+  all: Bool,        // or for the whole menu
+  from: Text?,      // when it starts, if not now: 14:00, 2027-03-01T14:00 or 90m
+  until: Text?,     // when it ends
+  hours: Text?,     // only between these times of day: 11:30-14:00
+  days: Text?,      // only on these days: mon-fri or sat,sun
+  by: Name,         // its author
 }
 
 data Signed {
@@ -31,6 +50,38 @@ Options is cli.Cli { dir as "--dir FOLDER", command as "COMMAND" }
 Serve is cli.Cli { head_office_user as "--head-office-user UID" }
 Signed is cli.Cli { by as "--by NAME" }
 
+Terms is cli.Cli {
+  item as "--item NAME"
+  category as "--category NAME"
+  from as "--from TIME"
+  until as "--until TIME"
+  hours as "--hours HOURS"
+  days as "--days DAYS"
+  by as "--by NAME"
+}
+
+fn Terms.scope(self) -> Scope {
+  match (@item, @category, @all) {
+    (some(name), none, false) => :item(name)
+    (none, some(name), false) => :category(name)
+    (none, none, true) => :all
+    else => fail refuse("a change needs just one of --item, --category and --all")
+  }
+}
+
+fn Terms.request(self, effect: Effect) -> Request {
+  when = Schedule { from: @from, until: @until, hours: @hours, days: @days }
+  :add(Draft { scope: @scope(), effect, when, author: @by })
+}
+
+fn read_discount(text: Str) -> Effect? {
+  if text.strip_suffix("%") is some(number) {
+    return :percent_off(try Percent.of(try Hundredths.read(number)))
+  }
+
+  :amount_off(try Price.of(try Money.read(text)))
+}
+
 fn run(folder: Path, command: Command) -> u8 {
   request: Request = match command {
     :serve(options) => {
@@ -39,6 +90,14 @@ fn run(folder: Path, command: Command) -> u8 {
     }
     :publish(file, signed) =>
       :publish(Publication { menu: menu.parse_csv(io.read_text(file.path())), author: signed.by })
+    :discount(amount, terms) => terms.request(
+      read_discount(amount)
+        else fail refuse("a discount is a share up to 100%, or an amount such as 1.50")
+    )
+    :price(price, terms) => terms.request(:price(price))
+    :sold_out(terms) => terms.request(:sold_out)
+    :available(terms) => terms.request(:available)
+    :cancel(id, signed) => :cancel(Cancellation { id, author: signed.by })
   }
 
   match client.ask(folder, request) {

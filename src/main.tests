@@ -36,6 +36,12 @@ fn expect_refusal(arguments: Str, reason: Str) {
   expect run_command(arguments) == CommandResult { exit_code: 1, stderr: "menu: {reason}\n" }
 }
 
+fn open_branch() -> HostProcess {
+  process = start_daemon()
+  _ = ask("publish menu.csv --by hq")
+  process
+}
+
 test "head office's menu is saved, and the daemon stops at SIGTERM" {
   on_machine(() => {
     process = start_daemon()
@@ -83,5 +89,56 @@ test "a client says so when there's no daemon" {
   on_machine(() => {
     result = run_command("publish menu.csv --by hq")
     expect result.exit_code == 3 and result.stderr.contains("can't reach a daemon in branch")
+  })
+}
+
+test "each kind of change is confirmed in words, and outlasts a restart" {
+  on_machine(() => {
+    process = open_branch()
+    expect ask("discount 12.5% --category lunch --hours 11:30-14:00 --days mon,fri --by ann")
+      == "added #1 12.5% off category lunch, mon,fri 11:30-14:00, by ann"
+    expect ask("sold-out --item soup --until 06:00 --by bo")
+      == "added #2 soup sold out, until Tue 2027-03-02 06:00 UTC, by bo"
+    expect ask("price 2.5 --item tea --from 15:00 --until 90s --by ann")
+      == "added #3 tea at 2.50, from Mon 2027-03-01 15:00 UTC until Mon 2027-03-01 15:01:30 UTC, by ann"
+    expect ask("available --all --hours 22:00-24:00 --by ann")
+      == "added #4 everything available, daily 22:00-24:00, by ann"
+    expect ask("discount 0.5 --item soup --days sun --by ann")
+      == "added #5 0.50 off soup, sun 00:00-24:00, by ann"
+    expect process.stderr().contains("added #2 soup sold out")
+
+    process.signal(:kill)
+    _ = start_daemon()
+    expect ask("cancel 2 --by ann")
+      == "ann canceled #2 soup sold out, until Tue 2027-03-02 06:00 UTC, by bo"
+    expect_refusal("cancel 2 --by ann", "there's no change 2, or it's already over")
+  })
+}
+
+test "a change that makes no sense is refused" {
+  on_machine(() => {
+    _ = start_daemon()
+    expect_refusal("sold-out --all --until 1h --by bo", "head office hasn't published a menu yet")
+    _ = ask("publish menu.csv --by hq")
+    expect_refusal(
+      "price 0.45 --item soup --until 1h --by bo",
+      "soup has to cost from 5.00 to 8.00",
+    )
+    expect_refusal("sold-out --all --by bo", "a change needs --until, --hours or --days")
+    for scope in ["", "--all --item soup"] {
+      expect_refusal(
+        "sold-out {scope} --until 1h --by bo",
+        "a change needs just one of --item, --category and --all",
+      )
+    }
+
+    for amount in ["101%", "-5%", "-1", "0.005", "half"] {
+      expect_refusal(
+        "discount {amount} --all --until 1h --by bo",
+        "a discount is a share up to 100%, or an amount such as 1.50",
+      )
+    }
+
+    expect run_command("sold-out --all --until 1h").exit_code == 2
   })
 }

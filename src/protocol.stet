@@ -1,13 +1,17 @@
 // What goes over the socket: one line of JSON with a Request, and then one with a Reply.
 import json { Json }
+import ./changes { Effect, Scope }
 import ./menu { Menu, Name }
+import ./schedule { Schedule }
 
 // This has room for a menu of over 100,000 items.
 pub const max_request_bytes = 16 << 20
 
-pub type Request = publish(Publication)
+pub type Request = publish(Publication) | add(Draft) | cancel(Cancellation)
 
 pub data Publication { menu: Menu, author: Name }
+pub data Draft { scope: Scope, effect: Effect, when: Schedule, author: Name }
+pub data Cancellation { id: Int, author: Name }
 
 pub Request is Json { tag = :member("do") }
 

@@ -5,14 +5,17 @@ import sockets
 import streams
 import system
 import tasks
-import ./protocol { Publication, Reply, Request }
+import zone { Zone }
+import ./book { Book }
+import ./protocol { Cancellation, Draft, Publication, Reply, Request }
 import ./refusal { Refusal, refuse }
 import ./store
+import ./wording
 
 const max_clients = 64
 const client_timeout = 10s
 
-pub data Server { folder: Path, head_office_user: Int }
+pub data Server { folder: Path, head_office_user: Int, local: Zone }
 
 pub fn Server.serve(self, listener: net.Conn) {
   tasks.workers(
@@ -50,15 +53,37 @@ fn Server.answer(self, request: Request, is_head_office: Bool) -> Text {
       if not is_head_office { fail refuse("only head office's user may publish the menu") }
       @publish(publication)
     }
+    :add(draft) => @add(draft)
+    :cancel(cancellation) => @cancel(cancellation)
   }
 }
 
 fn Server.publish(self, publication: Publication) -> Text {
-  summary = store.update(@folder, (edit book) => {
+  @update((edit book) => {
     book.publish(publication.menu)
     "{publication.author} published a menu of {book.menu.size.with_noun("item", "items")}"
   })
+}
 
+fn Server.add(self, draft: Draft) -> Text {
+  @update((edit book) => {
+    now = Clock.now()
+    hours = draft.when.read(now, @local)
+    change = book.add(draft.scope, draft.effect, hours, draft.author, now)
+    "added {wording.change_text(change, @local)}"
+  })
+}
+
+fn Server.cancel(self, cancellation: Cancellation) -> Text {
+  @update((edit book) => {
+    change = book.cancel(cancellation.id, Clock.now())
+    "{cancellation.author} canceled {wording.change_text(change, @local)}"
+  })
+}
+
+// The log is the only record of a change once it's over.
+fn Server.update(self, change: fn(edit Book) -> Text fails Refusal) -> Text {
+  summary = store.update(@folder, change)
   Log.line(system.unquoted_line(summary))
   summary
 }
