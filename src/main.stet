@@ -7,7 +7,7 @@ import ./changes { Effect, Hundredths, Percent, Scope }
 import ./client
 import ./daemon
 import ./menu { Money, Name, Price }
-import ./protocol { Cancellation, Draft, Publication, Request }
+import ./protocol { Cancellation, Draft, Preview, Publication, Question, Request }
 import ./refusal { Refusal, refuse }
 import ./schedule { Schedule }
 
@@ -26,6 +26,9 @@ type Command =
   | sold_out(Terms)             // stop selling
   | available(Terms)            // keep selling, despite a wider or older sold-out
   | cancel(id: Int, Signed)     // end a change now
+  | changes                     // list the changes that aren't over
+  | preview(At)                 // print the menu
+  | explain(item: Name?, At)    // say why an item, or each item, has its price and availability
 
 data Serve {
   head_office_user: u32?,  // the user id that may publish, if it isn't the daemon's own
@@ -42,6 +45,10 @@ data Terms {
   by: Name,         // its author
 }
 
+data At {
+  at: Text?,  // a future time, if not now: 14:00, 2027-03-01T14:00 or 90m
+}
+
 data Signed {
   by: Name,  // who is doing this
 }
@@ -49,6 +56,8 @@ data Signed {
 Options is cli.Cli { dir as "--dir FOLDER", command as "COMMAND" }
 Serve is cli.Cli { head_office_user as "--head-office-user UID" }
 Signed is cli.Cli { by as "--by NAME" }
+
+At is cli.Cli { at as "--at TIME" }
 
 Terms is cli.Cli {
   item as "--item NAME"
@@ -98,6 +107,9 @@ fn run(folder: Path, command: Command) -> u8 {
     :sold_out(terms) => terms.request(:sold_out)
     :available(terms) => terms.request(:available)
     :cancel(id, signed) => :cancel(Cancellation { id, author: signed.by })
+    :changes => :changes
+    :preview(options) => :preview(Preview { at: options.at })
+    :explain(item, options) => :explain(Question { item, at: options.at })
   }
 
   match client.ask(folder, request) {

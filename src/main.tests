@@ -142,3 +142,37 @@ test "a change that makes no sense is refused" {
     expect run_command("sold-out --all --until 1h").exit_code == 2
   })
 }
+
+test "any future moment can be previewed and explained, but not a past one" {
+  on_machine(() => {
+    _ = open_branch()
+    _ = ask("discount 20% --category lunch --hours 11:30-14:00 --days mon-fri --by ann")
+    _ = ask("sold-out --item soup --until 06:00 --by bo")
+    expect ask("preview --at 12:00") == """
+      at Mon 2027-03-01 12:00 UTC
+      soup      5.20  unavailable
+      sandwich  7.20  available
+      tea       2.00  available
+      """
+    expect ask("preview --at 2031-06-06T13:59").contains("soup      5.20  available")
+    expect ask("preview --at 2031-06-07T13:59").contains("soup      6.50  available")
+    expect ask("explain soup --at 12:00").contains("by ann: gives 5.20\n")
+    expect ask("explain").count(" costs ") == 3
+    expect_refusal("explain stew", "the menu has no item named stew")
+    expect_refusal("preview --at 2027-03-01T08:59", "that time has passed")
+  })
+}
+
+test "the changes are listed until they're over" {
+  on_machine(() => {
+    _ = open_branch()
+    _ = ask("sold-out --item soup --until 10:00 --by bo")
+    _ = ask("sold-out --item tea --from 09:30 --until 10:00 --by bo")
+    expect ask("changes") == """
+      in force  #1 soup sold out, until Mon 2027-03-01 10:00 UTC, by bo
+      waiting   #2 tea sold out, from Mon 2027-03-01 09:30 UTC until Mon 2027-03-01 10:00 UTC, by bo
+      """
+    wait(1h)
+    expect ask("changes") == "no changes"
+  })
+}

@@ -7,11 +7,19 @@ import ./schedule { Schedule }
 // This has room for a menu of over 100,000 items.
 pub const max_request_bytes = 16 << 20
 
-pub type Request = publish(Publication) | add(Draft) | cancel(Cancellation)
+pub type Request =
+  | publish(Publication)
+  | add(Draft)
+  | cancel(Cancellation)
+  | changes
+  | preview(Preview)
+  | explain(Question)
 
 pub data Publication { menu: Menu, author: Name }
 pub data Draft { scope: Scope, effect: Effect, when: Schedule, author: Name }
 pub data Cancellation { id: Int, author: Name }
+pub data Preview { at: Text? }
+pub data Question { item: Name?, at: Text? }
 
 pub Request is Json { tag = :member("do") }
 

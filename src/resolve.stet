@@ -20,7 +20,7 @@ pub fn in_force(changes: [Change], at: Instant) -> List<Change> {
   changes.filter(change => change.hours.include(at))
 }
 
-fn competes(change: Change, aspect: Aspect, name: Str, item: Item) -> Bool {
+pub fn competes(change: Change, aspect: Aspect, name: Str, item: Item) -> Bool {
   change.effect.aspect() == aspect and change.scope.covers(name, item)
 }
 

@@ -7,9 +7,12 @@ import system
 import tasks
 import zone { Zone }
 import ./book { Book }
+import ./hours { Instant }
 import ./protocol { Cancellation, Draft, Publication, Reply, Request }
 import ./refusal { Refusal, refuse }
-import ./store
+import ./report
+import ./schedule
+import ./store { Latest }
 import ./wording
 
 const max_clients = 64
@@ -55,7 +58,19 @@ fn Server.answer(self, request: Request, is_head_office: Bool) -> Text {
     }
     :add(draft) => @add(draft)
     :cancel(cancellation) => @cancel(cancellation)
+    :changes => report.list_changes(Latest.book(), @instant(none), @local)
+    :preview(preview) => report.preview(Latest.book(), @instant(preview.at), @local)
+    :explain(question) =>
+      report.explain(Latest.book(), question.item, @instant(question.at), @local)
   }
+}
+
+// The book has no history, so an answer about the past could be wrong.
+fn Server.instant(self, at: Str?) -> Instant {
+  now = Clock.now()
+  moment = if at is some(text) { schedule.read_moment(text, now, @local) } else { now }
+  if moment < schedule.whole_second(now) { fail refuse("that time has passed") }
+  Instant.in_zone(max(moment, now), @local)
 }
 
 fn Server.publish(self, publication: Publication) -> Text {

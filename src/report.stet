@@ -1,0 +1,101 @@
+// The answers to questions about the menu.
+import unicode
+import zone { Zone }
+import ./book { Book }
+import ./changes { Aspect, Change }
+import ./hours { Instant }
+import ./menu { Item }
+import ./refusal { refuse }
+import ./resolve { Listing }
+import ./wording { change_text, moment_text }
+
+pub fn list_changes(book: Book, now: Instant, local: Zone) -> Text {
+  rows: List<List<Text>> = book.changes
+    .filter(change => not change.hours.has_ended(now.moment))
+    .map(change => [
+      if change.hours.include(now) { "in force" } else { "waiting" },
+      change_text(change, local),
+    ])
+  if rows.is_empty() { "no changes" } else { unicode.format_table(rows, []).trim_end() }
+}
+
+pub fn preview(book: Book, at: Instant, local: Zone) -> Text {
+  book.require_menu()
+  var rows = List<List<Text>>()
+  for name, listing in resolve.listings(book.menu, book.changes, at) {
+    rows.push([name, "{listing.price}", availability_text(listing)])
+  }
+
+  "at {moment_text(at.moment, local)}\n{unicode.format_table(rows, [:left, :right]).trim_end()}"
+}
+
+fn availability_text(listing: Listing) -> Text {
+  if listing.is_available { "available" } else { "unavailable" }
+}
+
+// Explains every item if `only` is none.
+pub fn explain(book: Book, only: Str?, at: Instant, local: Zone) -> Text {
+  book.require_menu()
+  if only is some(name) and not book.menu.has(name) {
+    fail refuse("the menu has no item named {name}")
+  }
+
+  active = resolve.in_force(book.changes, at)
+  waiting = book.changes.filter(
+    change => not change.hours.include(at) and not change.hours.has_ended(at.moment)
+  )
+  var lines: List<Text> = ["at {moment_text(at.moment, local)}"]
+  for name, item in book.menu {
+    if only is some(wanted) and name != wanted { continue }
+    listing = resolve.listing(name, item, active)
+    lines.push("{name} costs {listing.price}")
+    lines.push("  head office asks {item.price}, and allows {item.min} to {item.max}")
+    lines.extend(reasons(:price, name, item, active, waiting, local))
+    lines.push("{name} is {availability_text(listing)}")
+    lines.push("  head office {if item.is_available { "offers it" } else { "has withdrawn it" }}")
+    lines.extend(reasons(:availability, name, item, active, waiting, local))
+  }
+
+  lines.join("\n")
+}
+
+// Returns a line for each change that bears on one aspect of an item, beginning with the winner.
+fn reasons(
+  aspect: Aspect,
+  name: Str,
+  item: Item,
+  active: [Change],
+  waiting: [Change],
+  local: Zone,
+) -> List<Text> {
+  var lines = List<Text>()
+  if resolve.find_winner(active, aspect, name, item) is some(position) {
+    winner = active[position]
+    lines.push("  {change_text(winner, local)}: {winner_text(winner, item)}")
+    for change in active {
+      if change.id == winner.id or not resolve.competes(change, aspect, name, item) { continue }
+      why = if change.scope == winner.scope { "newer" } else { "narrower" }
+      lines.push("  {change_text(change, local)}: loses to #{winner.id}, which is {why}")
+    }
+  }
+
+  for change in waiting {
+    if resolve.competes(change, aspect, name, item) {
+      lines.push("  {change_text(change, local)}: outside its hours")
+    }
+  }
+
+  lines
+}
+
+fn winner_text(winner: Change, item: Item) -> Text {
+  match winner.effect.aspect() {
+    :availability => if item.is_available { "applies" } else { "loses to head office" }
+    :price => {
+      asked = resolve.asked_price(winner.effect, item.price)
+      if asked < item.min { return "gives {asked}, which is raised to the minimum" }
+      if asked > item.max { return "gives {asked}, which is lowered to the maximum" }
+      "gives {asked}"
+    }
+  }
+}
