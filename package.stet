@@ -6,3 +6,4 @@ limits src/main.stet
   may connect to $--dir, $MENU_DIR
   may listen on $--dir, $MENU_DIR
   may edit $--dir, $MENU_DIR
+  may run $--run *

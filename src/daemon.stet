@@ -6,15 +6,17 @@ import net
 import semaphore
 import sockets
 import system
+import tasks
 import unix
 import zone
 import ./protocol
 import ./server { Server }
 import ./store { Held, Latest, Writing }
+import ./updater { RegisterCommand }
 
 const shutdown_grace = 10s
 
-pub fn run(folder: Path, head_office_user: Int?) {
+pub fn run(folder: Path, command: RegisterCommand, head_office_user: Int?) {
   file_details.make_folder(folder, 0o750) catch io.Error { reason: :exists, .. } {}
 
   // The system releases the lock however this process ends, so it's never left stale.
@@ -29,6 +31,8 @@ pub fn run(folder: Path, head_office_user: Int?) {
   server = Server { folder, head_office_user: head_office_user else Process.user(), local }
 
   with Latest = Held.new(book), Writing = semaphore.Semaphore.new(1) {
-    _ = sockets.until_signal([:term, :int, :hup], shutdown_grace, () => server.serve(listener))
+    _ = sockets.until_signal([:term, :int, :hup], shutdown_grace, () => {
+      tasks.cancel_when(() => server.serve(listener), () => updater.run(command, local))
+    })
   }
 }

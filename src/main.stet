@@ -10,6 +10,7 @@ import ./menu { Money, Name, Price }
 import ./protocol { Cancellation, Draft, Preview, Publication, Question, Request }
 import ./refusal { Refusal, refuse }
 import ./schedule { Schedule }
+import ./updater { RegisterCommand }
 
 // Layers a branch's timed price and availability changes over head office's menu.
 data Options {
@@ -31,8 +32,12 @@ type Command =
   | explain(item: Name?, At)    // say why an item, or each item, has its price and availability
 
 data Serve {
+  run: cli.Setting,        // the program that updates the registers
+  timeout: Timeout = 30s,  // how long it may take
   head_office_user: u32?,  // the user id that may publish, if it isn't the daemon's own
 }
+
+type Timeout = Duration where it > 0s, "has to be above zero"
 
 data Terms {
   item: Name?,      // the change is for this item
@@ -54,7 +59,13 @@ data Signed {
 }
 
 Options is cli.Cli { dir as "--dir FOLDER", command as "COMMAND" }
-Serve is cli.Cli { head_office_user as "--head-office-user UID" }
+
+Serve is cli.Cli {
+  run as "--run PROGRAM"
+  timeout as "--timeout DURATION"
+  head_office_user as "--head-office-user UID"
+}
+
 Signed is cli.Cli { by as "--by NAME" }
 
 At is cli.Cli { at as "--at TIME" }
@@ -94,7 +105,8 @@ fn read_discount(text: Str) -> Effect? {
 fn run(folder: Path, command: Command) -> u8 {
   request: Request = match command {
     :serve(options) => {
-      daemon.run(folder, options.head_office_user.map(user => Int(user)))
+      register_command = RegisterCommand { program: options.run, timeout: options.timeout }
+      daemon.run(folder, register_command, options.head_office_user.map(user => Int(user)))
       return 0
     }
     :publish(file, signed) =>

@@ -2,45 +2,9 @@
 import server/scenarios {
   CommandResult, HostProcess, read_file, run_command, start_command, wait, write_file,
 }
+import ./branch { ask, expect_refusal, on_machine, open_branch, start_daemon }
 
 with scenarios
-
-const menu_csv = """
-  item,category,price,min,max,available
-  soup,lunch,6.50,5.00,8.00,yes
-  sandwich,lunch,9.00,6.00,11.00,yes
-  tea,drinks,2.00,2.00,3.00,yes
-  """
-
-// The machine's clock starts on Monday 2027-03-01, just after 09:00 UTC.
-fn on_machine(scene: fn()) {
-  files: [(Str, [u8])] = [("menu.csv", menu_csv)]
-  scenarios.run(main, autostart: false, settings: ["MENU_DIR=branch"], files: files, scene)
-}
-
-fn start_daemon(options: Str = "") -> HostProcess {
-  process = start_command("serve {options}")
-  wait(1s)
-  expect process.exit_code() is none
-  process
-}
-
-// Runs a command that has to succeed, and returns what it printed.
-fn ask(arguments: Str) -> Text {
-  result = run_command(arguments)
-  expect result.stderr == "" and result.exit_code == 0
-  result.stdout.trim_end()
-}
-
-fn expect_refusal(arguments: Str, reason: Str) {
-  expect run_command(arguments) == CommandResult { exit_code: 1, stderr: "menu: {reason}\n" }
-}
-
-fn open_branch() -> HostProcess {
-  process = start_daemon()
-  _ = ask("publish menu.csv --by hq")
-  process
-}
 
 test "head office's menu is saved, and the daemon stops at SIGTERM" {
   on_machine(() => {
@@ -70,7 +34,7 @@ test "an empty menu is refused" {
 test "a second daemon refuses to start, and leaves the first one's socket alone" {
   on_machine(() => {
     _ = start_daemon()
-    expect run_command("serve")
+    expect run_command("serve --run till")
       == CommandResult { exit_code: 3, stderr: "menu: another daemon is using branch\n" }
     _ = ask("publish menu.csv --by hq")
   })
@@ -79,7 +43,7 @@ test "a second daemon refuses to start, and leaves the first one's socket alone"
 test "a damaged book stops the daemon, and isn't replaced" {
   on_machine(() => {
     write_file("branch/book.json", `{"menu":`)
-    result = run_command("serve")
+    result = run_command("serve --run till")
     expect result.exit_code == 3 and result.stderr.contains("book.json is damaged")
     expect read_file("branch/book.json") == `{"menu":`
   })

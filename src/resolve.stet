@@ -113,3 +113,13 @@ pub proof fn leaves_no_trace(older: [Change], change: Change, newer: [Change], a
 
   claim in_force(older + [change] + newer, at) == in_force(older + newer, at)
 }
+
+// Returns how long it is until any change may next begin or end, if the clocks aren't changed.
+pub fn time_to_boundary(changes: [Change], now: Instant) -> Duration {
+  claim result > 0s
+  claim every change in changes { result <= change.hours.time_to_boundary(now) }
+
+  var soonest = forever
+  for change in changes { soonest = min(soonest, change.hours.time_to_boundary(now)) }
+  soonest
+}

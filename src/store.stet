@@ -3,7 +3,10 @@ import error
 import io
 import json
 import semaphore
+import tasks
 import ./book { Book }
+
+pub const edited = tasks.Notify.new()
 
 pub shared port Latest = Held { book, replace }
 
@@ -16,7 +19,10 @@ pub fn Held.new(take book: Book) -> Held { Held { current: Frozen.of(book) } }
 
 pub fn Held.book(self) -> Frozen<Book> { @current }
 
-pub fn Held.replace(edit self, take book: Frozen<Book>) { @current = book }
+pub fn Held.replace(edit self, take book: Frozen<Book>) {
+  @current = book
+  edited.wake_all()
+}
 
 fn file_in(folder: Path) -> Path { "{folder}/book.json" }
 

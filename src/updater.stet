@@ -1,0 +1,95 @@
+// Keeps the registers in step with the book and the clock.
+import backoff { Backoff }
+import cli
+import error
+import exec
+import json
+import system
+import tasks
+import zone { Zone }
+import ./book { Book }
+import ./hours { Instant }
+import ./registers { Registers, Update }
+import ./resolve
+import ./store { Latest }
+
+// A sleep doesn't notice that the clock was set or the machine suspended, so it's checked this
+// often.
+const clock_check = 5s
+const first_retry = 1s
+const longest_retry = 30s
+
+pub data RegisterCommand { program: cli.Setting, timeout: Duration }
+
+type Updater { command: RegisterCommand, local: Zone, registers: Registers, retries: Backoff }
+
+// Runs until it's canceled. There's no queue of updates: each round, including a retry, starts from
+// the book and the clock, so whatever began and ended in the meantime is never sent.
+pub fn run(command: RegisterCommand, local: Zone) {
+  retries =
+    Backoff.new(max_attempts: Int.max_value(), first_delay: first_retry, max_delay: longest_retry)
+  var updater = Updater { command, local, registers: Registers.unknown(), retries }
+  while not tasks.is_canceled() {
+    // The watch begins before the book is read, so that an edit during the round isn't missed.
+    store.edited.watch(watch => updater.round(watch))
+  }
+}
+
+fn Updater.round(edit self, watch: tasks.Watch) {
+  book = Latest.book()
+  now = Instant.in_zone(Clock.now(), @local)
+  var wake = now.moment + resolve.time_to_boundary(book.changes, now)
+  if @local.next_change(now.moment) is some(clocks_change) { wake = min(wake, clocks_change) }
+
+  @update_registers(book, now) catch e {
+    if tasks.is_canceled() { return }
+    Log.line("the registers weren't updated: {e}")
+    wake = min(wake, Clock.now() + @retries.next_delay())
+  }
+
+  sleep_between(now.moment, wake, watch)
+}
+
+// Returns when the book is edited, or the clock leaves this stretch of time in either direction.
+fn sleep_between(start: Moment, end: Moment, watch: tasks.Watch) {
+  loop {
+    now = Clock.now()
+    if not (start <= now < end) { return }
+    if watch.wait(min(end - now, clock_check)) is not :timed_out { return }
+  }
+}
+
+fn Updater.update_registers(edit self, book: Book, now: Instant) {
+  // An empty menu would clear the registers.
+  if book.menu.is_empty() { return }
+
+  wanted = resolve.listings(book.menu, book.changes, now)
+  update = @registers.plan(wanted)
+  if update.is_empty() { return }
+
+  @command.send(update) catch e {
+    @registers.record_failure(update)
+    fail e
+  }
+
+  @registers = Registers.showing(wanted)
+  @retries.reset()
+  Log.line("updated the registers: {update.set.size} set, {update.remove.size} removed")
+}
+
+fn RegisterCommand.send(self, update: Update) {
+  options = exec.Start {
+    output: :inherit,
+    error: :inherit,
+    // Nothing that the command starts may outlive it, and go on to overwrite a later update.
+    group: :tree(0s),
+    input_permit: exec.any_input(),
+  }
+
+  input = "{json.encode(update)}\n"
+  match exec.run("{@program.setting()}", options, timeout: @timeout, input: input.bytes).status {
+    :exited(0) => {}
+    :exited(code) => fail error.other("the command exited with {code}")
+    else => fail error.other("the command was killed")
+  }
+}
