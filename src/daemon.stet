@@ -9,6 +9,7 @@ import system
 import tasks
 import unix
 import zone
+import ./progress { Progress, Tracker }
 import ./protocol
 import ./server { Server }
 import ./store { Held, Latest, Writing }
@@ -30,7 +31,7 @@ pub fn run(folder: Path, command: RegisterCommand, head_office_user: Int?) {
   file_details.chmod(protocol.socket_in(folder), 0o660)
   server = Server { folder, head_office_user: head_office_user else Process.user(), local }
 
-  with Latest = Held.new(book), Writing = semaphore.Semaphore.new(1) {
+  with Latest = Held.new(book), Writing = semaphore.Semaphore.new(1), Progress = Tracker.new() {
     _ = sockets.until_signal([:term, :int, :hup], shutdown_grace, () => {
       tasks.cancel_when(() => server.serve(listener), () => updater.run(command, local))
     })

@@ -30,6 +30,7 @@ type Command =
   | changes                     // list the changes that aren't over
   | preview(At)                 // print the menu
   | explain(item: Name?, At)    // say why an item, or each item, has its price and availability
+  | status                      // say whether the registers are up to date
 
 data Serve {
   run: cli.Setting,        // the program that updates the registers
@@ -119,6 +120,7 @@ fn run(folder: Path, command: Command) -> u8 {
     :sold_out(terms) => terms.request(:sold_out)
     :available(terms) => terms.request(:available)
     :cancel(id, signed) => :cancel(Cancellation { id, author: signed.by })
+    :status => :status
     :changes => :changes
     :preview(options) => :preview(Preview { at: options.at })
     :explain(item, options) => :explain(Question { item, at: options.at })

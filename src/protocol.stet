@@ -14,6 +14,7 @@ pub type Request =
   | changes
   | preview(Preview)
   | explain(Question)
+  | status
 
 pub data Publication { menu: Menu, author: Name }
 pub data Draft { scope: Scope, effect: Effect, when: Schedule, author: Name }

@@ -8,6 +8,7 @@ import tasks
 import zone { Zone }
 import ./book { Book }
 import ./hours { Instant }
+import ./progress { Progress }
 import ./protocol { Cancellation, Draft, Publication, Reply, Request }
 import ./refusal { Refusal, refuse }
 import ./report
@@ -58,6 +59,7 @@ fn Server.answer(self, request: Request, is_head_office: Bool) -> Text {
     }
     :add(draft) => @add(draft)
     :cancel(cancellation) => @cancel(cancellation)
+    :status => Progress.text(@local)
     :changes => report.list_changes(Latest.book(), @instant(none), @local)
     :preview(preview) => report.preview(Latest.book(), @instant(preview.at), @local)
     :explain(question) =>

@@ -9,6 +9,7 @@ import tasks
 import zone { Zone }
 import ./book { Book }
 import ./hours { Instant }
+import ./progress { Progress }
 import ./registers { Registers, Update }
 import ./resolve
 import ./store { Latest }
@@ -44,6 +45,7 @@ fn Updater.round(edit self, watch: tasks.Watch) {
   @update_registers(book, now) catch e {
     if tasks.is_canceled() { return }
     Log.line("the registers weren't updated: {e}")
+    Progress.record(:behind(now.moment, "{e}"))
     wake = min(wake, Clock.now() + @retries.next_delay())
   }
 
@@ -67,6 +69,7 @@ fn Updater.update_registers(edit self, book: Book, now: Instant) {
   update = @registers.plan(wanted)
   if update.is_empty() { return }
 
+  Progress.record(:sending)
   @command.send(update) catch e {
     @registers.record_failure(update)
     fail e
@@ -74,6 +77,7 @@ fn Updater.update_registers(edit self, book: Book, now: Instant) {
 
   @registers = Registers.showing(wanted)
   @retries.reset()
+  Progress.record(:up_to_date)
   Log.line("updated the registers: {update.set.size} set, {update.remove.size} removed")
 }
 

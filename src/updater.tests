@@ -138,3 +138,24 @@ test "a window opens by the branch's clocks on the day that they change" {
     expect sent() == ["tea 2.00"]
   })
 }
+
+test "status says whether the registers are up to date" {
+  on_machine(() => {
+    _ = start_daemon()
+    expect ask("status") == "waiting for head office's menu"
+    write_file("branch/trouble", "slow")
+    publish(menu_csv)
+    expect ask("status") == "updating the registers"
+    wait(11s)
+    expect ask("status") == "the registers are up to date"
+
+    write_file("branch/trouble", "fail")
+    _ = ask("sold-out --all --from 09:05 --until 1h --by bo")
+    wait_until(9, 10)
+    expect ask("status")
+      == "the registers have been behind since Mon 2027-03-01 09:05 UTC: the command exited with 1"
+    remove_file("branch/trouble")
+    wait(1m)
+    expect ask("status") == "the registers are up to date"
+  })
+}
