@@ -66,7 +66,8 @@ test "each kind of change is confirmed in words, and outlasts a restart" {
     expect ask("price 2.5 --item tea --from 15:00 --until 90s --by ann")
       == "added #3 tea at 2.50, from Mon 2027-03-01 15:00 UTC until Mon 2027-03-01 15:01:30 UTC, by ann"
     expect ask("available --all --hours 22:00-24:00 --by ann")
-      == "added #4 everything available, daily 22:00-24:00, by ann"
+      == "added #4 everything available, daily 22:00-24:00, by ann\n"
+        + "  a narrower change wins during its own hours: #2 soup sold out, until Tue 2027-03-02 06:00 UTC, by bo"
     expect ask("discount 0.5 --item soup --days sun --by ann")
       == "added #5 0.50 off soup, sun 00:00-24:00, by ann"
     expect process.stderr().contains("added #2 soup sold out")
@@ -138,5 +139,26 @@ test "the changes are listed until they're over" {
       """
     wait(1h)
     expect ask("changes") == "no changes"
+  })
+}
+
+test "the author is told where a change won't have its full effect" {
+  on_machine(() => {
+    _ = open_branch()
+    _ = ask("price 8 --item sandwich --days sat --by bo")
+    _ = ask("price 3 --item tea --days sat --by bo")
+    _ = ask("sold-out --item soup --days sat --by bo")
+    expect ask("discount 25% --category lunch --hours 11:30-14:00 --by ann") == """
+      added #4 25% off category lunch, daily 11:30-14:00, by ann
+        soup is held at head office's minimum of 5.00
+        a narrower change wins during its own hours: #1 sandwich at 8.00, sat 00:00-24:00, by bo
+      """
+
+    write_file("menu.csv", branch.menu_csv.replace("3.00,yes", "3.00,no"))
+    _ = ask("publish menu.csv --by hq")
+    expect ask("available --item tea --days sun --by bo") == """
+      added #5 tea available, sun 00:00-24:00, by bo
+        tea stays unavailable, since head office has withdrawn it
+      """
   })
 }

@@ -19,6 +19,32 @@ pub fn list_changes(book: Book, now: Instant, local: Zone) -> Text {
   if rows.is_empty() { "no changes" } else { unicode.format_table(rows, []).trim_end() }
 }
 
+// Returns a line for each way in which a new change may do less than its author expects.
+pub fn caveats(book: Book, added: Change, local: Zone) -> List<Text> {
+  covered = book.menu.filter((name, item) => added.scope.covers(name, item))
+  var lines = List<Text>()
+  for name, item in covered {
+    if resolve.asked_price(added.effect, item.price) < item.min {
+      lines.push("{name} is held at head office's minimum of {item.min}")
+    }
+
+    if added.effect is :available and not item.is_available {
+      lines.push("{name} stays unavailable, since head office has withdrawn it")
+    }
+  }
+
+  for other in book.changes {
+    if other.outranks(added)
+        and covered.any(
+          (name, item) => resolve.competes(other, added.effect.aspect(), name, item)
+        ) {
+      lines.push("a narrower change wins during its own hours: {change_text(other, local)}")
+    }
+  }
+
+  lines
+}
+
 pub fn preview(book: Book, at: Instant, local: Zone) -> Text {
   book.require_menu()
   var rows = List<List<Text>>()

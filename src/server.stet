@@ -87,7 +87,8 @@ fn Server.add(self, draft: Draft) -> Text {
     now = Clock.now()
     hours = draft.when.read(now, @local)
     change = book.add(draft.scope, draft.effect, hours, draft.author, now)
-    "added {wording.change_text(change, @local)}"
+    caveats = report.caveats(book, change, @local).map(line => "\n  {line}")
+    "added {wording.change_text(change, @local)}{caveats.join("")}"
   })
 }
 
@@ -101,6 +102,6 @@ fn Server.cancel(self, cancellation: Cancellation) -> Text {
 // The log is the only record of a change once it's over.
 fn Server.update(self, change: fn(edit Book) -> Text fails Refusal) -> Text {
   summary = store.update(@folder, change)
-  Log.line(system.unquoted_line(summary))
+  for line in summary.lines() { Log.line(system.unquoted_line(line)) }
   summary
 }
