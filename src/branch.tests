@@ -1,7 +1,7 @@
 // A simulated branch, for the tests that run the real main as the daemon and as its clients.
 import io
 import tasks
-import server/scenarios { CommandResult, HostProcess, read_file, run_command, start_command, wait }
+import server/scenarios { CommandResult, HostProcess, run_command, start_command, wait }
 import ./main
 
 pub const menu_csv = """
@@ -48,20 +48,36 @@ pub fn open_branch() -> HostProcess {
   process
 }
 
-// The register command. It records its input, and then does what the file branch/trouble says.
-fn till() -> u8 {
-  {
-    io.append_lines("branch/updates", io.read_stdin())
-    trouble = io.read_text("branch/trouble") catch io.Error { reason: :missing, .. } { "" }
-    if trouble == "slow" { _ = tasks.sleep(10s) }
-    if trouble == "hang" { _ = tasks.sleep(forever) }
-    if trouble == "fail" { 1 } else { 0 }
-  } catch _ {
-    2
-  }
+pub type Trouble = fails_late | slow | hangs
+
+// The registers are other machines, so they don't share the faults of the daemon's disk.
+pub shared port Tills = FakeTills { receive, set_trouble, updates, take_updates }
+
+pub type FakeTills { received: List<Text> = [], trouble: Trouble? = none }
+
+pub fn FakeTills.new() -> FakeTills { FakeTills {} }
+
+pub fn FakeTills.receive(edit self, update: Str) -> Trouble? {
+  @received.push(update)
+  @trouble
 }
 
-// The input of each run of the register command so far.
-pub fn updates() -> List<Text> {
-  (read_file("branch/updates") else "").lines().map(line => Text(line))
+pub fn FakeTills.set_trouble(edit self, trouble: Trouble?) { @trouble = trouble }
+
+pub fn FakeTills.updates(self) -> List<Text> { @received }
+
+pub fn FakeTills.take_updates(edit self) -> List<Text> { replace(edit @received, []) }
+
+// The register command. Even when it goes on to fail, it has applied the update.
+fn till() -> u8 {
+  input = io.read_stdin() catch _ { return 2 }
+  update = input.utf8()?.strip_suffix("\n") else return 2
+  match Tills.receive(update) {
+    none => {}
+    some(:fails_late) => return 1
+    some(:slow) => _ = tasks.sleep(10s)
+    some(:hangs) => _ = tasks.sleep(forever)
+  }
+
+  0
 }

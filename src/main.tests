@@ -2,9 +2,9 @@
 import server/scenarios {
   CommandResult, HostProcess, read_file, run_command, start_command, wait, write_file,
 }
-import ./branch { ask, expect_refusal, on_machine, open_branch, start_daemon }
+import ./branch { FakeTills, Tills, ask, expect_refusal, on_machine, open_branch, start_daemon }
 
-with scenarios
+with scenarios, Tills = FakeTills.new()
 
 test "head office's menu is saved, and the daemon stops at SIGTERM" {
   on_machine(() => {

@@ -1,14 +1,12 @@
-import server/scenarios { move_clock, remove_file, wait, write_file }
-import ./branch { ask, menu_csv, on_machine, open_branch, start_daemon, updates }
+import server/scenarios { move_clock, wait, write_file }
+import ./branch { FakeTills, Tills, ask, menu_csv, on_machine, open_branch, start_daemon }
 
-with scenarios
+with scenarios, Tills = FakeTills.new()
 
 // Returns the updates since the last call, each in a short form such as "soup 5.20 off, -tea".
 fn sent() -> List<Text> {
   wait(100ms)
-  lines = updates()
-  remove_file("branch/updates")
-  lines.map(line => {
+  Tills.take_updates().map(line => {
     update = json.decode<Update>(line) catch e { panic("an update is JSON: {e}") }
     set = update.set.map(
       (name, listing) => "{name} {listing.price}{if listing.is_available { "" } else { " off" }}"
@@ -71,13 +69,13 @@ test "a failed update is retried with present values, and not with an offer that
   on_machine(() => {
     _ = open_branch()
     _ = sent()
-    write_file("branch/trouble", each("fail", "hang"))
+    Tills.set_trouble(each(branch.Trouble.fails_late, :hangs))
     _ = ask("price 5 --item soup --until 09:05 --by ann")
     wait_until(9, 5)
     attempts = sent()
     expect 2 <= attempts.size <= 40 and attempts[0] == "soup 5.00"
 
-    remove_file("branch/trouble")
+    Tills.set_trouble(none)
     wait(2m)
     retries = sent()
     expect retries.size > 0 and retries.all(update => update == "soup 6.50")
@@ -90,7 +88,7 @@ test "an edit or a boundary that comes while the command is running isn't missed
   on_machine(() => {
     _ = open_branch()
     _ = sent()
-    write_file("branch/trouble", "slow")
+    Tills.set_trouble(:slow)
     _ = ask("price 5 --item soup --until 15s --by ann")
     _ = ask("sold-out --item tea --until 1h --by bo")
     wait(1m)
@@ -143,18 +141,18 @@ test "status says whether the registers are up to date" {
   on_machine(() => {
     _ = start_daemon()
     expect ask("status") == "waiting for head office's menu"
-    write_file("branch/trouble", "slow")
+    Tills.set_trouble(:slow)
     publish(menu_csv)
     expect ask("status") == "updating the registers"
     wait(11s)
     expect ask("status") == "the registers are up to date"
 
-    write_file("branch/trouble", "fail")
+    Tills.set_trouble(:fails_late)
     _ = ask("sold-out --all --from 09:05 --until 1h --by bo")
     wait_until(9, 10)
     expect ask("status")
       == "the registers have been behind since Mon 2027-03-01 09:05 UTC: the command exited with 1"
-    remove_file("branch/trouble")
+    Tills.set_trouble(none)
     wait(1m)
     expect ask("status") == "the registers are up to date"
   })

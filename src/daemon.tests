@@ -1,0 +1,229 @@
+// Tests of the whole daemon: against a plain model, with several clients at once, and under faults.
+import json
+import tasks
+import server/scenarios { move_clock, power_loss, run_command, wait, write_file }
+import ./branch { FakeTills, Tills, ask, menu_csv, on_machine, open_branch, start_daemon }
+
+with scenarios, Tills = FakeTills.new()
+
+// Replays every update, as a register would, and returns a sorted line for each item.
+fn registers_show() -> List<Text> {
+  var items = Map<Text, Text>()
+  for line in Tills.updates() {
+    update = json.parse(line)
+    if update.at("whole_menu").bool() { items.clear() }
+    for name in update.at("remove").items() { items.swap_remove(name.text()) }
+    for json.Member { name, value: listing } in update.at("set").entries() {
+      status = if listing.at("available").bool() { "available" } else { "unavailable" }
+      items[name] = "{name} {listing.at("price").json()} {status}"
+    }
+  }
+
+  items.values().sorted()
+}
+
+fn previewed(options: Str = "") -> List<Text> {
+  ask("preview {options}").lines()[1..].map(line => line.words().list().join(" ")).sorted()
+}
+
+// The model shares no code with the program. It counts in cents, and in hours since Monday began.
+table Dish | category: Str {
+  sandwich | "lunch"
+  soup     | "lunch"
+  tea      | "drinks"
+}
+
+table Target | option: Str        | dishes: List<Dish> {
+  everything | "--all"            | [:sandwich, :soup, :tea]
+  lunch      | "--category lunch" | [:sandwich, :soup]
+  soup       | "--item soup"      | [:soup]
+}
+
+table Offer    | command: Str   | is_price: Bool {
+  a_third_off  | "discount 33%" | true
+  a_dollar_off | "discount 1"   | true
+  six_dollars  | "price 6"      | true
+  sold_out     | "sold-out"     | false
+  available    | "available"    | false
+}
+
+// What head office says of every dish, after a markup of a cent for each one before it.
+table Edition | price: Int | min: Int | max: Int | has_soup: Bool {
+  usual       | 650        | 400      | 800      | true
+  dear        | 800        | 700      | 900      | true
+  cheap       | 500        | 450      | 550      | false
+}
+
+type Few = Int where 0 <= it <= 3
+type Timing = once(delay: Few, length: Few) | lunches | nights
+
+type Step =
+  | add(Offer, Target, Timing)
+  | cancel(Few)
+  | publish(Edition)
+  | pass(Few)
+  | next_day
+  | restart
+  | outage
+
+type Steps = List<Step> where it.size <= 14
+
+data Entry { id: Int, offer: Offer, target: Target, timing: Timing, made: Int }
+data Model { edition: Edition = :usual, entries: List<Entry> = [], last_id: Int = 0, hour: Int = 9 }
+
+fn dollars(cents: Int) -> Text { "{cents / 100}.{(cents % 100).zero_pad(2)}" }
+
+fn hour_text(hour: Int) -> Text {
+  "2027-03-{(hour / 24 + 1).zero_pad(2)}T{(hour % 24).zero_pad(2)}:00"
+}
+
+fn Entry.applies(self, hour: Int) -> Bool {
+  match @timing {
+    :once(delay, length) => @made + delay <= hour <= @made + delay + length
+    :lunches => hour / 24 % 7 < 5 and hour % 24 is 11 | 12 | 13
+    :nights => hour % 24 >= 15 or hour % 24 < 10
+  }
+}
+
+// Paints the changes over head office's values, from the widest and oldest to the narrowest.
+fn Model.menu_at(self, hour: Int) -> List<Text> {
+  Dish.all.map(dish => {
+    usual = @edition.price + Int(dish)
+    var cents = usual, is_available = true
+    for target in Target.all {
+      for entry in @entries {
+        if entry.target != target or not target.dishes.has(dish) or not entry.applies(hour) {
+          continue
+        }
+
+        match entry.offer {
+          :a_third_off => cents = usual * 67 / 100
+          :a_dollar_off => cents = usual - 100
+          :six_dollars => cents = 600
+          :sold_out => is_available = false
+          :available => is_available = true
+        }
+      }
+    }
+
+    if dish is :soup and not @edition.has_soup { is_available = false }
+    "{dish.name} {dollars(cents.clamp(@edition.min, @edition.max))} {if is_available { "available" } else { "unavailable" }}"
+  })
+}
+
+fn Model.publish(edit self, edition: Edition) {
+  @edition = edition
+  rows = Dish.all.map(dish => {
+    prices = [edition.price + Int(dish), edition.min, edition.max].map(dollars).join(",")
+    "{dish.name},{dish.category},{prices},{dish is not :soup or edition.has_soup}\n"
+  })
+
+  write_file("menu.csv", "item,category,price,min,max,available\n{rows.join("")}")
+  _ = ask("publish menu.csv --by hq")
+}
+
+fn Model.add(edit self, offer: Offer, target: Target, timing: Timing) {
+  when: Text = match timing {
+    :once(delay, length) => "--from {hour_text(@hour + delay)} --until {length + 1}h"
+    :lunches => "--hours 11:00-14:00 --days mon-fri"
+    :nights => "--hours 15:00-10:00"
+  }
+
+  is_allowed = offer is not :six_dollars or @edition.min <= 600 <= @edition.max
+  result = run_command("{offer.command} {target.option} {when} --by ann")
+  expect result.exit_code == if is_allowed { 0 } else { 1 }
+  if is_allowed {
+    @last_id += 1
+    @entries.push(Entry { id: @last_id, offer, target, timing, made: @hour })
+  }
+}
+
+fn Model.cancel(edit self, id: Int) {
+  exists = @entries.any(
+    entry => entry.id == id
+      and (entry.timing is not :once(delay, length) or @hour <= entry.made + delay + length)
+  )
+  expect run_command("cancel {id} --by ann").exit_code == if exists { 0 } else { 1 }
+  @entries.retain(entry => entry.id != id)
+}
+
+fn Model.pass(edit self, hours: Int) {
+  @hour += hours
+  move_clock(1h * hours)
+  wait(6s)
+}
+
+test "the registers and the previews agree with a plain model" (steps: Steps) {
+  on_machine(() => {
+    var process = start_daemon(), model = Model {}
+    model.publish(:usual)
+    for step in steps {
+      match step {
+        :add(offer, target, timing) => model.add(offer, target, timing)
+        :cancel(index) => model.cancel(index + 1)
+        :publish(edition) => model.publish(edition)
+        :pass(hours) => model.pass(hours + 1)
+        :next_day => model.pass(24)
+        :restart => {
+          process.signal(:kill)
+          model.pass(2)
+          process = start_daemon()
+        }
+        :outage => {
+          Tills.set_trouble(:fails_late)
+          model.pass(2)
+          model.pass(2)
+          Tills.set_trouble(none)
+          wait(1m)
+        }
+      }
+
+      wait(1s)
+      expect registers_show() == model.menu_at(model.hour)
+      expect previewed("--at {hour_text(model.hour + 2)}") == model.menu_at(model.hour + 2)
+    }
+  })
+}
+
+test "clients that act at once each get their own change, and none is lost" {
+  on_machine(() => {
+    _ = open_branch()
+    write_file("menu.csv", menu_csv.replace("9.00", "10.00"))
+    commands: List<Text> = [
+      "sold-out --item soup --until 12:00 --by bo",
+      "discount 1 --item sandwich --until 12:00 --by ann",
+      "price 3 --item tea --until 12:00 --by cy",
+      "publish menu.csv --by hq",
+    ]
+
+    replies = simulate(only: [], () => tasks.map(commands, command => ask(command)))
+    expect replies[..3].map(reply => Text(reply.first_bytes(8))).sorted()
+      == ["added #1", "added #2", "added #3"]
+    wait(1m)
+    expect registers_show()
+      == ["sandwich 9.00 available", "soup 6.50 unavailable", "tea 3.00 available"]
+  })
+}
+
+test "whatever fails, a confirmed change is kept, and the registers end up showing the menu" {
+  on_machine(() => {
+    process = open_branch()
+    _ = ask("price 3 --item tea --until 12:00 --by ann")
+    wait(1s)
+    result = simulate(() => {
+      answer = run_command("sold-out --item soup --until 12:00 --by bo")
+      wait(1s)
+      answer
+    })
+
+    if process.exit_code() is not none { _ = start_daemon() }
+    wait(2m)
+    expect registers_show() == previewed()
+
+    power_loss()
+    _ = start_daemon()
+    menu = previewed()
+    expect result.exit_code != 1 and registers_show() == menu and menu.has("tea 3.00 available")
+    if result.exit_code == 0 { expect menu.has("soup 6.50 unavailable") }
+  })
+}
