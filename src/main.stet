@@ -12,6 +12,8 @@ import ./refusal { Refusal, refuse }
 import ./schedule { Schedule }
 import ./updater { RegisterCommand }
 
+claim never uses programs except [updater.Updater.update_registers]
+
 // Layers a branch's timed price and availability changes over head office's menu.
 data Options {
   dir: cli.File?,  // the daemon's folder, if it isn't in $MENU_DIR

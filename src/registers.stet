@@ -50,6 +50,8 @@ pub fn Registers.plan(self, wanted: Listings) -> Update {
     if @may_show(name, real) { result.outcome(name, real) == wanted.get(name) }
   }
 
+  claim every name, listing in result.set { wanted.get(name) == listing }
+
   // Nothing is sent that the registers are known to have.
   claim result.is_whole_menu == (@confirmed is none)
   claim if @confirmed is some(confirmed) {

@@ -123,3 +123,13 @@ pub fn time_to_boundary(changes: [Change], now: Instant) -> Duration {
   for change in changes { soonest = min(soonest, change.hours.time_to_boundary(now)) }
   soonest
 }
+
+// While the daemon sleeps, no change begins or ends.
+pub proof fn same_changes_until_the_boundary(changes: [Change], now: Instant, later: Instant) {
+  require later.offset == now.offset, now.moment <= later.moment
+  require later.moment - now.moment < time_to_boundary(changes, now)
+
+  claim every change in changes { change.hours.include(later) == change.hours.include(now) } by {
+    hours.nothing_happens_before_the_boundary(change.hours, now, later)
+  }
+}

@@ -33,6 +33,8 @@ pub fn load(folder: Path) -> Book {
 
 // Edits the book, and saves it before anyone sees the edit. If `change` fails, nothing changes.
 pub fn update<E>(folder: Path, change: fn(edit Book) -> Text fails E) -> Text {
+  claim if succeeds { io.save_private returned _ }
+
   semaphore.with_permit(Writing, () => {
     var book: Book = copy Latest.book()
     summary = change(edit book)

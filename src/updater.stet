@@ -62,6 +62,16 @@ fn sleep_between(start: Moment, end: Moment, watch: tasks.Watch) {
 }
 
 fn Updater.update_registers(edit self, book: Book, now: Instant) {
+  // Whatever goes to the command is the menu for `now`, and within head office's bounds.
+  claim before RegisterCommand.send(_, sent) {
+    every name, listing in sent.set {
+      book.menu.get(name) is some(item)
+        and item.min <= listing.price <= item.max
+        and (item.is_available or not listing.is_available)
+        and listing == resolve.listing(name, item, resolve.in_force(book.changes, now))
+    }
+  }
+
   // An empty menu would clear the registers.
   if book.menu.is_empty() { return }
 
