@@ -162,3 +162,11 @@ test "the author is told where a change won't have its full effect" {
       """
   })
 }
+
+test "the folder comes from --dir before MENU_DIR" {
+  on_machine(() => {
+    _ = start_daemon("--dir other")
+    expect ask("status --dir other") == "waiting for head office's menu"
+    expect run_command("status").exit_code == 3
+  })
+}

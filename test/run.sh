@@ -14,9 +14,9 @@ wait_for() {
 }
 
 start_daemon() {
-  "$PROGRAM" serve --run ./till &
+  "$PROGRAM" serve --run ./till --timeout 3s &
   daemon=$!
-  wait_for test -S branch/socket
+  wait_for "$PROGRAM" status
 }
 
 trap 'kill $daemon 2> /dev/null || true' EXIT
@@ -29,14 +29,22 @@ END
 
 cat > till <<'END'
 #!/bin/sh
-cat >> updates
+update=$(cat)
+if [ -e hang ]; then
+  sleep 60 &
+  echo $! > helper
+  wait
+fi
+echo "$update" >> updates
 END
 chmod +x till
 
 last_update_is() { test "$(tail -n 1 updates)" = "$1"; }
+is_gone() { ! kill -0 "$1"; }
+is_behind() { "$PROGRAM" status | grep -q "behind.*timed out"; }
 
 start_daemon
-wait_for "$PROGRAM" publish menu.csv --by hq
+"$PROGRAM" publish menu.csv --by hq
 test "$(stat -c %a branch/socket)" = 660
 test "$(stat -c %a branch/book.json)" = 600
 
@@ -49,5 +57,34 @@ sed -i s/6.50/7.00/ menu.csv
 "$PROGRAM" publish menu.csv --by hq
 wait_for last_update_is '{"whole_menu":false,"set":{"soup":{"price":7.00,"available":true}},"remove":[]}'
 
+# A command that hangs is stopped along with what it started, and the update is tried again.
+touch hang
+"$PROGRAM" sold-out --item tea --until 1h --by bo
+wait_for test -s helper
+helper=$(cat helper)
+wait_for is_behind
+wait_for is_gone "$helper"
+rm hang
+wait_for last_update_is '{"whole_menu":false,"set":{"tea":{"price":2.00,"available":false}},"remove":[]}'
+
+# An offer passes while the daemon is dead, and the next one sends just the present menu.
+"$PROGRAM" price 5 --item soup --from 3s --until 1s --by ann
+kill -KILL $daemon
+wait $daemon || true
+rm updates
+sleep 4
+start_daemon
+wait_for test -s updates
+test "$(cat updates)" = '{"whole_menu":true,"set":{"soup":{"price":7.00,"available":true},"tea":{"price":2.00,"available":false}},"remove":[]}'
+
+if "$PROGRAM" serve --run ./till; then echo "a second daemon started"; exit 1; fi
+kill -TERM $daemon
+wait $daemon
+
+# The kernel says who is calling, whatever the request's author is.
+"$PROGRAM" serve --run ./till --head-office-user $(($(id -u) + 1)) &
+daemon=$!
+wait_for "$PROGRAM" status
+"$PROGRAM" publish menu.csv --by hq 2>&1 | grep -q "only head office's user"
 kill -TERM $daemon
 wait $daemon
