@@ -13,6 +13,13 @@ pub fn Instant.in_zone(moment: Moment, local: Zone) -> Instant {
   Instant { moment, offset: local.offset_at(moment).seconds }
 }
 
+// Returns the moment that's `wait` later, or the next change of the clocks if that comes first,
+// since a wait that was worked out at this offset holds only until then.
+pub fn Instant.wake_after(self, wait: Duration, local: Zone) -> Moment {
+  wake = @moment + wait
+  min(wake, local.next_change(@moment) else wake)
+}
+
 // Counts from the start of 1970 by the branch's clocks.
 fn Instant.local_micros(self) -> Int { @moment.micros() + @offset * micros_per_second }
 

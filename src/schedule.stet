@@ -1,7 +1,7 @@
 // Times and hours as people write them, in the branch's time zone.
 import time { TimeOfDay }
 import zone { LocalTime, Zone }
-import ./hours { Hours, MinuteOfDay, Weekday, Weekdays, Weekly }
+import ./hours { Hours, Instant, MinuteOfDay, Weekday, Weekdays, Weekly }
 import ./refusal { refuse }
 
 // A change's hours, as its author wrote them.
@@ -13,6 +13,28 @@ pub data Schedule {
 }
 
 pub fn Schedule.read(self, now: Moment, local: Zone) -> Hours {
+  parsed = @parse(now, local)
+
+  // "On Saturday, until 14:00" would otherwise end today, and do nothing.
+  if parsed.weekly is not none and not ever_applies(parsed, now, local) {
+    fail refuse("the change would end before its days and hours come round")
+  }
+
+  parsed
+}
+
+// A weekly window opens within days, so this takes few steps.
+fn ever_applies(hours: Hours, now: Moment, local: Zone) -> Bool {
+  var at = Instant.in_zone(max(now, hours.starts else now), local)
+  while not hours.include(at) {
+    if hours.has_ended(at.moment) { return false }
+    at = Instant.in_zone(at.wake_after(hours.time_to_boundary(at), local), local)
+  }
+
+  true
+}
+
+fn Schedule.parse(self, now: Moment, local: Zone) -> Hours {
   weekly = read_weekly(@hours, @days)
   if @until is none and weekly is none { fail refuse("a change needs --until, --hours or --days") }
 

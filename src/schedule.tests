@@ -62,3 +62,16 @@ test "a schedule that can't be read, or never ends, is refused" {
   )
   expect read_at_noon(schedule) fails Refusal { .. }
 }
+
+test "days and hours that never come before the end are refused" {
+  schedule = each(
+    Schedule { days: "sat", until: "14:00" },
+    Schedule { hours: "14:00-15:00", until: "14:00" },
+    Schedule { hours: "02:10-02:40", from: "2027-03-14T00:00", until: "12h" },
+  )
+  expect read_at_noon(schedule) fails Refusal {
+    reason: "the change would end before its days and hours come round",
+  }
+
+  expect read_at_noon(Schedule { days: "sat", until: "2027-03-06T00:01" }) succeeds
+}

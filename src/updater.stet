@@ -39,8 +39,7 @@ pub fn run(command: RegisterCommand, local: Zone) {
 fn Updater.round(edit self, watch: tasks.Watch) {
   book = Latest.book()
   now = Instant.in_zone(Clock.now(), @local)
-  var wake = now.moment + resolve.time_to_boundary(book.changes, now)
-  if @local.next_change(now.moment) is some(clocks_change) { wake = min(wake, clocks_change) }
+  var wake = now.wake_after(resolve.time_to_boundary(book.changes, now), @local)
 
   @update_registers(book, now) catch e {
     if tasks.is_canceled() { return }
