@@ -70,10 +70,10 @@ Other programs can send a line of JSON on each connection, and get back a line w
 - Every price that's handed to the register command is within the bounds of the menu that it was worked out from, and no item that head office has withdrawn is sent as available.
 - An item's values come from the highest-ranking change that's in force, or from head office if there's none. A change has no effect outside its hours, and a discount is right to the cent and never raises a price.
 - No change begins or ends before the boundary that the daemon works out, as long as the offset from UTC stays the same.
-- An update takes the registers to exactly the wanted menu, whatever part of a failed one they applied, and holds nothing that they're known to have.
+- A planned update takes the registers to exactly the wanted menu, whatever part of a failed one they applied, and holds nothing that they're known to have.
 - An edit succeeds only after a save has. Publishing, adding and canceling lose no other change that has yet to end.
 
 ## What's only tested
-The rest is only tested, including reading times and CSV, which items a scope covers, time zones, waking on time, retries, the wording of previews and explanations, and who may publish. The tests run the whole daemon against a plain model, with several clients at once, and through simulated crashes, power cuts and disk faults. The scripts in test/ use a real socket, processes and signals, and a menu of 150,000 items.
+The rest is only tested, including reading times and CSV, which changes compete for an item, days of the week and time zones, waking on time, recording how each run of the command ended, what a save holds, previews and explanations, and who may publish. The tests run the whole daemon against a plain model, with several clients at once, and through simulated crashes, power cuts and disk faults. The scripts in test/ use a real socket, processes and signals, and a menu of 150,000 items.
 
 Head office's prices are checked against their own bounds at run time, as they arrive and when they're loaded.
