@@ -57,7 +57,7 @@ It's run with no arguments, one run at a time, and reads one line of JSON:
 
 Once the registers have that, it should exit with 0. It should ignore a line that's cut short. The first update after the daemon starts has `"whole_menu":true`, and then any item that isn't in `set` is to be removed. So to refill a new register, restart the daemon.
 
-If the command fails, or runs for longer than `serve --timeout` (30s), it's tried again within 30 seconds, with the values of that moment. Any process that it leaves behind is killed.
+If the command fails, or runs for longer than `serve --timeout` (30s), it's tried again within 30 seconds, with the values of that moment. Any process that it leaves behind is killed, and that run counts as failed.
 
 ## The socket
 The daemon's folder holds `socket`, `lock` and `book.json`, and nobody else should be able to write in it. The daemon's user and group may use the socket. Only head office's user may publish, which is the daemon's own unless you pass `serve --head-office-user UID`.

@@ -100,7 +100,13 @@ fn RegisterCommand.send(self, update: Update) {
   }
 
   input = "{json.encode(update)}\n"
-  match exec.run("{@program.setting()}", options, timeout: @timeout, input: input.bytes).status {
+  ended = exec.run("{@program.setting()}", options, timeout: @timeout, input: input.bytes) catch e {
+    // The process that had to be killed may have been the one doing the update.
+    if e.result.status is :exited(_) { fail error.other("the command left a process running") }
+    fail e
+  }
+
+  match ended.status {
     :exited(0) => {}
     :exited(code) => fail error.other("the command exited with {code}")
     else => fail error.other("the command was killed")

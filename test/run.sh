@@ -3,9 +3,9 @@
 set -eu
 export MENU_DIR=branch TZ=UTC
 
-# wait_for TEST...: waits up to twenty seconds for the test to pass.
+# wait_for TEST...: waits up to forty seconds for the test to pass.
 wait_for() {
-  for _ in $(seq 200); do
+  for _ in $(seq 400); do
     if "$@" > /dev/null 2>&1; then return; fi
     sleep 0.1
   done
@@ -35,13 +35,15 @@ if [ -e hang ]; then
   echo $! > helper
   wait
 fi
+if [ -e stray ]; then sleep 60 & fi
 echo "$update" >> updates
 END
 chmod +x till
 
 last_update_is() { test "$(tail -n 1 updates)" = "$1"; }
+is_up_to_date() { "$PROGRAM" status | grep -q "up to date"; }
 is_gone() { ! kill -0 "$1"; }
-is_behind() { "$PROGRAM" status | grep -q "behind.*timed out"; }
+is_behind() { "$PROGRAM" status | grep -q "behind.*$1"; }
 
 start_daemon
 "$PROGRAM" publish menu.csv --by hq
@@ -57,14 +59,18 @@ sed -i s/6.50/7.00/ menu.csv
 "$PROGRAM" publish menu.csv --by hq
 wait_for last_update_is '{"whole_menu":false,"set":{"soup":{"price":7.00,"available":true}},"remove":[]}'
 
-# A command that hangs is stopped along with what it started, and the update is tried again.
+# A command that hangs, or leaves a process behind, is stopped in full and tried again.
 touch hang
 "$PROGRAM" sold-out --item tea --until 1h --by bo
 wait_for test -s helper
 helper=$(cat helper)
-wait_for is_behind
+wait_for is_behind "timed out"
 wait_for is_gone "$helper"
+touch stray
 rm hang
+wait_for is_behind "left a process running"
+rm stray
+wait_for is_up_to_date
 wait_for last_update_is '{"whole_menu":false,"set":{"tea":{"price":2.00,"available":false}},"remove":[]}'
 
 # An offer passes while the daemon is dead, and the next one sends just the present menu.
