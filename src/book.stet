@@ -13,8 +13,17 @@ pub type Book {
 }
   // An id is never used twice, and a newer change has a higher one.
   claim every change in @changes { change.id <= @last_id }
+  claim every at in 1..@changes.size { @changes[at - 1].id < @changes[at].id }
+  claim every method { @last_id >= old @last_id }
 
 pub Book is Json { is_saved = true }
+
+// Book's claim compares only neighbors, so that it's quick to test when the book is loaded.
+pub proof fn ids_are_unique(book: Book) {
+  claim every newer in 0..book.changes.size {
+    every older in 0..newer { book.changes[older].id < book.changes[newer].id }
+  }
+}
 
 pub fn Book.new() -> Book { Book {} }
 
@@ -50,6 +59,7 @@ pub fn Book.add(
   check_price(@menu, scope, effect)
   check_hours(hours, now)
 
+  proof ids_are_unique(self)
   @last_id += 1
   change = Change { id: @last_id, scope, effect, hours, author }
   @changes.retain(other => not other.hours.has_ended(now))
@@ -62,6 +72,15 @@ pub fn Book.cancel(edit self, id: Int, now: Moment) -> Change {
   claim @changes
     == if succeeds { (old @changes).filter(change => change.id != id) } else { old @changes }
 
+  // The one change that's removed is the one that's named in the reply.
+  claim succeeds
+    == any change in old @changes { change.id == id and not change.hours.has_ended(now) }
+  claim if succeeds { result.id == id and (old @changes).has(result) }
+  claim if succeeds {
+    every change in old @changes { change == result or @changes.has(change) }
+  }
+
+  proof ids_are_unique(self)
   canceled = copy (@changes.first_where(
     change => change.id == id and not change.hours.has_ended(now)
   ) else fail refuse("there's no change {id}, or it's already over"))

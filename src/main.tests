@@ -49,6 +49,22 @@ test "a damaged book stops the daemon, and isn't replaced" {
   })
 }
 
+test "a book whose ids are repeated, out of order or ahead of the count is damaged" {
+  on_machine(() => {
+    process = open_branch()
+    _ = ask("sold-out --item soup --until 1h --by bo")
+    _ = ask("sold-out --item tea --until 1h --by bo")
+    process.signal(:kill)
+
+    saved = read_file("branch/book.json") else panic("the book was saved")
+    damaged = saved.replace(`"id":2`, each(`"id":1`, `"id":0`, `"id":3`))
+    write_file("branch/book.json", damaged)
+    restarted = start_command("serve --run till")
+    expect restarted.wait_for_exit(1s) == 3 and restarted.stderr().contains("book.json is damaged")
+    expect read_file("branch/book.json") == damaged
+  })
+}
+
 test "a client says so when there's no daemon" {
   on_machine(() => {
     result = run_command("publish menu.csv --by hq")
