@@ -40,6 +40,21 @@ pub fn Book.require_menu(self) {
   if @menu.is_empty() { fail refuse("head office hasn't published a menu yet") }
 }
 
+spec fn is_on_menu(scope: Scope, menu: Menu) -> Bool {
+  any name, item in menu { scope.covers(name, item) }
+}
+
+spec fn is_in_bounds(effect: Effect, scope: Scope, menu: Menu) -> Bool {
+  :price(price) = effect else return true
+  every name, item in menu {
+    if scope.covers(name, item) { item.min <= price <= item.max }
+  }
+}
+
+spec fn has_time_left(hours: Hours, now: Moment) -> Bool {
+  hours.ends is not some(end) or max(now, hours.starts else now) < end
+}
+
 // This also forgets the changes that have ended, so that the book doesn't grow forever.
 pub fn Book.add(
   edit self,
@@ -53,6 +68,21 @@ pub fn Book.add(
   claim every change in old @changes { change.hours.has_ended(now) or @changes.has(change) }
   claim if succeeds { @changes.has(result) and result.id > old @last_id }
   claim if fails { identical(self, old self) }
+
+  // The new change is the one that was asked for, and no other appears.
+  claim if succeeds {
+    result == Change { id: @last_id, scope, effect, hours, author }
+  }
+
+  claim if succeeds {
+    @changes == (old @changes).filter(change => not change.hours.has_ended(now)) + [result]
+  }
+
+  // A fair change is never refused.
+  claim succeeds
+    == (is_on_menu(scope, @menu)
+      and is_in_bounds(effect, scope, @menu)
+      and has_time_left(hours, now))
 
   @require_menu()
   check_scope(@menu, scope)

@@ -20,6 +20,11 @@ pub data Change { id: Int, scope: Scope, effect: Effect, hours: Hours, author: N
 pub Change is Json
 
 pub fn Scope.covers(self, name: Str, item: Item) -> Bool {
+  claim result
+    == (self is :all
+      or self == :category(item.category)
+      or (self is :item(named) and named == name))
+
   match self {
     :all => true
     :category(category) => item.category == category
@@ -36,6 +41,8 @@ fn Scope.narrowness(self) -> Int {
 }
 
 pub fn Effect.aspect(self) -> Aspect {
+  claim (result is :availability) == (self is :sold_out | :available)
+
   match self {
     :price(_) | :percent_off(_) | :amount_off(_) => :price
     :sold_out | :available => :availability

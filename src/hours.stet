@@ -65,7 +65,11 @@ fn Instant.time_until(self, minute: MinuteOfDay) -> Duration {
   1us * (micros_per_day - since)
 }
 
-pub fn Hours.has_ended(self, now: Moment) -> Bool { @ends is some(end) and now >= end }
+pub fn Hours.has_ended(self, now: Moment) -> Bool {
+  claim result == (@ends is some(end) and end <= now)
+
+  @ends is some(end) and now >= end
+}
 
 pub fn Hours.include(self, at: Instant) -> Bool {
   claim result
@@ -76,6 +80,13 @@ pub fn Hours.include(self, at: Instant) -> Bool {
   if @starts is some(start) and at.moment < start { return false }
   if @has_ended(at.moment) { return false }
   if @weekly is some(weekly) { weekly.is_open(at) } else { true }
+}
+
+// A change that has ended can be forgotten, since it never applies again.
+pub proof fn an_end_is_final(hours: Hours, now: Moment, later: Instant) {
+  require hours.has_ended(now), now <= later.moment
+
+  claim not hours.include(later)
 }
 
 // Returns how long it is until these hours may next begin or end, or `forever` if they're settled.

@@ -21,6 +21,8 @@ pub fn in_force(changes: [Change], at: Instant) -> List<Change> {
 }
 
 pub fn competes(change: Change, aspect: Aspect, name: Str, item: Item) -> Bool {
+  claim result == (change.scope.covers(name, item) and aspect == change.effect.aspect())
+
   change.effect.aspect() == aspect and change.scope.covers(name, item)
 }
 
@@ -65,6 +67,12 @@ pub fn asked_price(effect: Effect, list_price: Price) -> Money {
   }
 }
 
+// This doesn't call `Scope.covers`, so that a slip there can't change the claims as well.
+spec fn is_meant_for(change: Change, name: Str, item: Item) -> Bool {
+  (change.scope is not :item(named) or named == name)
+    and (change.scope is not :category(category) or category == item.category)
+}
+
 pub fn listing(name: Str, item: Item, active: [Change]) -> Listing {
   spec price_winner = find_winner(active, :price, name, item)
   spec availability_winner = find_winner(active, :availability, name, item)
@@ -80,6 +88,24 @@ pub fn listing(name: Str, item: Item, active: [Change]) -> Listing {
   claim result.is_available
     == (item.is_available
       and not (availability_winner is some(at) and active[at].effect is :sold_out))
+
+  // An item isn't repriced or sold out by a change that was meant for something else.
+  claim result.price == item.price or any change in active {
+    is_meant_for(change, name, item) and change.effect is not :sold_out | :available
+  }
+
+  claim result.is_available == item.is_available or any change in active {
+    is_meant_for(change, name, item) and change.effect is :sold_out
+  }
+
+  // What's sold out isn't on sale, unless someone has made an exception for it.
+  claim if any change in active {
+    is_meant_for(change, name, item) and change.effect is :sold_out
+  } {
+    not result.is_available or any change in active {
+      is_meant_for(change, name, item) and change.effect is :available
+    }
+  }
 
   price: Price = if find_winner(active, :price, name, item) is some(at) {
     asked_price(active[at].effect, item.price).clamp(item.min, item.max)
