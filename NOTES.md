@@ -33,4 +33,5 @@ SPEC.md is silent on these. Each says what the program does today.
 - A preview assumes that head office's menu stays as it is.
 - If the clock is set or the machine wakes from sleep, the daemon notices within 5 seconds. It reads the time zone only when it starts.
 - A request may be up to 16 MiB. A client has 10 seconds to send it and 10 to read the reply, and 64 are served at once.
-- If book.json is damaged, the daemon won't start, and leaves the file alone.
+- After a save fails, the edit takes effect only if book.json is found to hold it. Otherwise the daemon keeps the book that it had, even if the file has gone.
+- If book.json is damaged, or its changes' ids don't rise, the daemon won't start, and leaves the file alone.

@@ -1,7 +1,9 @@
 // Tests of the whole daemon: against a plain model, with several clients at once, and under faults.
 import json
 import tasks
-import server/scenarios { move_clock, power_loss, run_command, wait, write_file }
+import server/scenarios {
+  move_clock, power_loss, remove_file, run_command, set_disk_fault, wait, write_file,
+}
 import ./branch { FakeTills, Tills, ask, menu_csv, on_machine, open_branch, start_daemon }
 
 with scenarios, Tills = FakeTills.new()
@@ -225,5 +227,27 @@ test "whatever fails, a confirmed change is kept, and the registers end up showi
     menu = previewed()
     expect result.exit_code != 1 and registers_show() == menu and menu.has("tea 3.00 available")
     if result.exit_code == 0 { expect menu.has("soup 6.50 unavailable") }
+  })
+}
+
+test "a save that fails while book.json is missing doesn't make the daemon forget the book" {
+  on_machine(() => {
+    _ = open_branch()
+    _ = ask("price 3 --item tea --until 10:00 --by ann")
+    _ = ask("sold-out --item soup --until 12:00 --by bo")
+    remove_file("branch/book.json")
+    set_disk_fault(:full)
+    expect run_command("sold-out --all --until 12:00 --by bo").exit_code == 3
+    set_disk_fault(:ok)
+
+    wait(1h)
+    expect registers_show()
+      == ["sandwich 9.00 available", "soup 6.50 unavailable", "tea 2.00 available"]
+
+    // The next save puts the file back.
+    expect ask("price 8 --item sandwich --until 12:00 --by ann").starts_with("added #3")
+    power_loss()
+    _ = start_daemon()
+    expect previewed() == ["sandwich 8.00 available", "soup 6.50 unavailable", "tea 2.00 available"]
   })
 }

@@ -38,9 +38,11 @@ pub fn update<E>(folder: Path, change: fn(edit Book) -> Text fails E) -> Text {
   semaphore.with_permit(Writing, () => {
     var book: Book = copy Latest.book()
     summary = change(edit book)
-    io.save_private(file_in(folder), json.encode(book)) catch e {
-      // A save can fail after it has replaced the file, so go by what a restart would find.
-      Latest.replace(Frozen.of(load(folder)))
+    encoded = json.encode(book)
+    io.save_private(file_in(folder), encoded) catch e {
+      // A save can fail after it has replaced the file, and a restart would then find the edit.
+      found = io.read(file_in(folder)) catch _ { fail e }
+      if found == encoded.bytes { Latest.replace(Frozen.of(book)) }
       fail e
     }
 
