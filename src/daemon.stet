@@ -18,6 +18,13 @@ import ./updater { RegisterCommand }
 const shutdown_grace = 10s
 
 pub fn run(folder: Path, command: RegisterCommand, head_office_user: Int?) {
+  // The daemon starts from the book that's in the folder where it saves.
+  claim before Held.new(held) {
+    last store.load(folder) returned loaded and identical(held, loaded)
+  }
+
+  claim before Server.serve(serving, _) { serving.folder == folder }
+
   file_details.make_folder(folder, 0o750) catch io.Error { reason: :exists, .. } {}
 
   // The system releases the lock however this process ends, so it's never left stale.

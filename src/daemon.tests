@@ -230,6 +230,47 @@ test "whatever fails, a confirmed change is kept, and the registers end up showi
   })
 }
 
+test "whatever fails, a confirmed menu or cancellation is kept, and an unconfirmed one is all or nothing" {
+  (command, tea) = each(
+    ("cancel 1 --by ann", "tea 2.00 available"),
+    ("publish menu.csv --by hq", "tea 2.50 available"),
+  )
+  on_machine(() => {
+    process = open_branch()
+    _ = ask("price 3 --item tea --until 12:00 --by ann")
+    write_file("menu.csv", menu_csv.replace("3.00", "2.50"))
+    unedited = previewed()
+    edited = unedited[..2] + [Text(tea)]
+    result = simulate(() => run_command(command))
+
+    if process.exit_code() is not none { _ = start_daemon() }
+    expect result.exit_code != 1
+    expect previewed() == edited or (result.exit_code != 0 and previewed() == unedited)
+
+    power_loss()
+    _ = start_daemon()
+    expect previewed() == edited or (result.exit_code != 0 and previewed() == unedited)
+    expect registers_show() == previewed()
+  })
+}
+
+test "after a save fails, the daemon goes by what a restart would find" {
+  // The first sync is the new file's, and the second is its folder's, after the rename.
+  (sync, tea) = each((1, "tea 2.00 available"), (2, "tea 3.00 available"))
+  on_machine(() => {
+    process = open_branch()
+    scenarios.main_host().edit_disk(disk => disk.syncs_before_failure = sync - 1)
+    expect run_command("price 3 --item tea --until 12:00 --by ann").exit_code == 3
+    scenarios.main_host().edit_disk(disk => disk.syncs_before_failure = none)
+    wait(1s)
+    expect previewed().has(tea) and registers_show().has(tea)
+
+    process.signal(:kill)
+    _ = start_daemon()
+    expect previewed().has(tea)
+  })
+}
+
 test "a save that fails while book.json is missing doesn't make the daemon forget the book" {
   on_machine(() => {
     _ = open_branch()

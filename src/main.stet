@@ -11,8 +11,12 @@ import ./protocol { Cancellation, Draft, Preview, Publication, Question, Request
 import ./refusal { Refusal, refuse }
 import ./schedule { Schedule }
 import ./updater { RegisterCommand }
+import ./store
 
 claim never uses programs except [updater.Updater.update_registers]
+
+// The book changes only by `store.update`, in memory and on the disk.
+claim never uses store.Latest.replace except [store.update]
 
 // Layers a branch's timed price and availability changes over head office's menu.
 data Options {

@@ -22,6 +22,8 @@ const client_timeout = 10s
 pub data Server { folder: Path, head_office_user: Int, local: Zone }
 
 pub fn Server.serve(self, listener: net.Conn) {
+  claim never uses files except [store.update]
+
   tasks.workers(
     max_tasks: max_clients,
     () => listener.next_client(),
@@ -41,6 +43,8 @@ fn Server.serve_client(self, client: net.Conn) {
 }
 
 fn Server.reply_to(self, line: [u8], is_head_office: Bool) -> Reply {
+  claim if result is :done(text) { last Server.answer returned answered and answered == text }
+
   request = json.decode_strict<Request>(line) catch e { return :refused("bad request: {e}") }
   text = @answer(request, is_head_office) catch e {
     if e is Refusal(refusal) { return :refused(refusal.reason) }
@@ -51,7 +55,38 @@ fn Server.reply_to(self, line: [u8], is_head_office: Bool) -> Reply {
   :done(text)
 }
 
+spec fn Server.has_published(self, publication: Publication) -> Bool {
+  any Book.publish(book, _) returned _ {
+    identical(book.menu, publication.menu) and store.was_committed(@folder, book)
+  }
+}
+
+spec fn Server.has_added(self, draft: Draft) -> Bool {
+  any Book.add(book, _, _, _, _, _) returned change {
+    (change.scope, change.effect, change.author) == (draft.scope, draft.effect, draft.author)
+      and (last schedule.Schedule.read(draft.when) returned hours and hours == change.hours)
+      and book.changes.has(change)
+      and store.was_committed(@folder, book)
+  }
+}
+
+spec fn Server.has_canceled(self, cancellation: Cancellation) -> Bool {
+  any Book.cancel(book, _, _) returned _ {
+    book.changes.all(change => change.id != cancellation.id) and store.was_committed(@folder, book)
+  }
+}
+
 fn Server.answer(self, request: Request, is_head_office: Bool) -> Text {
+  // An edit is confirmed only once a book that has it is on the disk, and in use.
+  claim if succeeds {
+    match request {
+      :publish(publication) => @has_published(publication)
+      :add(draft) => @has_added(draft)
+      :cancel(cancellation) => @has_canceled(cancellation)
+      :status | :changes | :preview(_) | :explain(_) => true
+    }
+  }
+
   match request {
     :publish(publication) => {
       if not is_head_office { fail refuse("only head office's user may publish the menu") }
@@ -76,6 +111,8 @@ fn Server.instant(self, at: Str?) -> Instant {
 }
 
 fn Server.publish(self, publication: Publication) -> Text {
+  claim if succeeds { @has_published(publication) }
+
   @update((edit book) => {
     book.publish(publication.menu)
     "{publication.author} published a menu of {book.menu.size.with_noun("item", "items")}"
@@ -83,6 +120,8 @@ fn Server.publish(self, publication: Publication) -> Text {
 }
 
 fn Server.add(self, draft: Draft) -> Text {
+  claim if succeeds { @has_added(draft) }
+
   @update((edit book) => {
     now = Clock.now()
     hours = draft.when.read(now, @local)
@@ -93,6 +132,8 @@ fn Server.add(self, draft: Draft) -> Text {
 }
 
 fn Server.cancel(self, cancellation: Cancellation) -> Text {
+  claim if succeeds { @has_canceled(cancellation) }
+
   @update((edit book) => {
     change = book.cancel(cancellation.id, Clock.now())
     "{cancellation.author} canceled {wording.change_text(change, @local)}"

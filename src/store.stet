@@ -5,6 +5,7 @@ import json
 import semaphore
 import tasks
 import ./book { Book }
+import ./refusal { Refusal }
 
 pub const edited = tasks.Notify.new()
 
@@ -15,38 +16,98 @@ pub shared port Writing = semaphore.Semaphore
 
 pub type Held { current: Frozen<Book> }
 
-pub fn Held.new(take book: Book) -> Held { Held { current: Frozen.of(book) } }
+pub fn Held.new(take book: Book) -> Held {
+  claim identical(result.current, old book)
 
-pub fn Held.book(self) -> Frozen<Book> { @current }
+  Held { current: Frozen.of(book) }
+}
+
+pub fn Held.book(self) -> Frozen<Book> {
+  claim identical(result, @current)
+
+  @current
+}
 
 pub fn Held.replace(edit self, take book: Frozen<Book>) {
+  claim identical(@current, old book)
+
   @current = book
   edited.wake_all()
 }
 
 fn file_in(folder: Path) -> Path { "{folder}/book.json" }
 
+spec fn was_saved(folder: Path, book: Book) -> Bool {
+  any io.save_private(path, contents) returned _ {
+    path == file_in(folder) and json.spells(contents, book)
+  }
+}
+
+spec fn was_read(folder: Path, book: Book) -> Bool {
+  any io.read(path, _) returned contents { path == file_in(folder) and json.spells(contents, book) }
+}
+
+// The book is on the disk, and the daemon goes by it.
+pub spec fn was_committed(folder: Path, book: Book) -> Bool {
+  was_saved(folder, book) and last Latest.replace(adopted) returned _ and identical(adopted, book)
+}
+
 pub fn load(folder: Path) -> Book {
+  // Whatever book was saved is the one that's loaded, and only a missing file means a new book.
+  claim every book: Book {
+    if was_read(folder, book) { succeeds and result == book }
+  }
+
+  claim if succeeds {
+    io.read(file_in(folder)) returned _
+      or io.read(file_in(folder)) failed io.Error { reason: :missing, .. }
+  }
+
   saved = io.read(file_in(folder)) catch io.Error { reason: :missing, .. } { return Book.new() }
   json.decode_saved<Book>(saved) catch e { fail error.other("book.json is damaged: {e}") }
 }
 
 // Edits the book, and saves it before anyone sees the edit. If `change` fails, nothing changes.
-pub fn update<E>(folder: Path, change: fn(edit Book) -> Text fails E) -> Text {
-  claim if succeeds { io.save_private returned _ }
+pub fn update(folder: Path, change: fn(edit Book) -> Text fails Refusal) -> Text {
+  // The edit starts from the daemon's book, and only its outcome is committed.
+  claim before edit_copy(start, _) {
+    last Latest.book returned current and identical(start, current)
+  }
+
+  claim before commit(_, book) {
+    last edit_copy returned (changed, _) and identical(book, changed)
+  }
+
+  claim if succeeds {
+    last edit_copy returned (book, summary) and result == summary and was_committed(folder, book)
+  }
 
   semaphore.with_permit(Writing, () => {
-    var book: Book = copy Latest.book()
-    summary = change(edit book)
-    encoded = json.encode(book)
-    io.save_private(file_in(folder), encoded) catch e {
-      // A save can fail after it has replaced the file, and a restart would then find the edit.
-      found = io.read(file_in(folder)) catch _ { fail e }
-      if found == encoded.bytes { Latest.replace(Frozen.of(book)) }
-      fail e
-    }
-
-    Latest.replace(Frozen.of(book))
+    (book, summary) = edit_copy(Latest.book(), change)
+    commit(folder, book)
     summary
   })
+}
+
+fn edit_copy(start: Book, change: fn(edit Book) -> Text fails Refusal) -> (Book, Text) {
+  var book = copy start
+  summary = change(edit book)
+  (book, summary)
+}
+
+fn commit(folder: Path, take book: Book) {
+  // Even if the save fails, the daemon never turns to a book that the file doesn't hold.
+  claim before Latest.replace(adopted) {
+    identical(adopted, old book) and (was_saved(folder, old book) or was_read(folder, old book))
+  }
+
+  encoded = json.encode(book)
+  io.save_private(file_in(folder), encoded) catch e {
+    // A save can fail after it has replaced the file, and a restart would then find the edit.
+    found = io.read(file_in(folder)) catch _ { fail e }
+    if found == encoded.bytes { Latest.replace(Frozen.of(book)) }
+    fail e
+  }
+
+  Latest.replace(Frozen.of(book))
 }
