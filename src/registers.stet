@@ -11,7 +11,7 @@ pub Update is Json { is_whole_menu as "whole_menu" }
 pub fn Update.is_empty(self) -> Bool { @set.is_empty() and @remove.is_empty() }
 
 // What a register shows for an item after this update. None means that it doesn't have the item.
-spec fn Update.outcome(self, name: Name, before: Listing?) -> Listing? {
+pub spec fn Update.outcome(self, name: Name, before: Listing?) -> Listing? {
   if @set.has(name) { return @set.get(name) }
   if @is_whole_menu or @remove.has(name) { none } else { before }
 }
@@ -24,7 +24,9 @@ pub type Registers {
   in_doubt: Set<Name> = Set(),
 }
 
-spec fn Registers.may_show(self, name: Name, real: Listing?) -> Bool {
+pub spec fn Registers.are_unknown(self) -> Bool { @confirmed is none }
+
+pub spec fn Registers.may_show(self, name: Name, real: Listing?) -> Bool {
   confirmed = @confirmed else return true
   @in_doubt.has(name) or real == confirmed.get(name)
 }
@@ -100,6 +102,13 @@ pub fn Registers.record_failure(edit self, update: Update) {
   claim every name: Name, real: Listing? {
     if (old self).may_show(name, real) {
       @may_show(name, real) and @may_show(name, update.outcome(name, real))
+    }
+  }
+
+  // No other item comes into doubt, so a retry still has only what may differ.
+  claim every name: Name, real: Listing? {
+    if not (update.is_whole_menu or update.set.has(name) or update.remove.has(name)) {
+      @may_show(name, real) == (old self).may_show(name, real)
     }
   }
 
