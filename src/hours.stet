@@ -10,12 +10,20 @@ const micros_per_minute = 60_000_000
 pub data Instant { moment: Moment, offset: zone.OffsetSeconds }
 
 pub fn Instant.in_zone(moment: Moment, local: Zone) -> Instant {
+  claim result.moment == moment and result.offset == local.offset_at(moment).seconds
+
   Instant { moment, offset: local.offset_at(moment).seconds }
 }
 
 // Returns the moment that's `wait` later, or the next change of the clocks if that comes first,
 // since a wait that was worked out at this offset holds only until then.
 pub fn Instant.wake_after(self, wait: Duration, local: Zone) -> Moment {
+  claim result <= @moment + wait
+  claim result == @moment + wait or result == local.next_change(@moment)
+  claim every later: Moment {
+    if @moment <= later < result { local.offset_at(later) == local.offset_at(@moment) }
+  }
+
   wake = @moment + wait
   min(wake, local.next_change(@moment) else wake)
 }

@@ -1,5 +1,6 @@
 // Works out the menu for any moment, from head office's menu and the changes alone.
 import json { Json }
+import zone { Zone }
 import ./changes { Aspect, Change, Effect }
 import ./hours { Instant }
 import ./menu { Item, Menu, Money, Name, Price }
@@ -150,7 +151,7 @@ pub fn time_to_boundary(changes: [Change], now: Instant) -> Duration {
   soonest
 }
 
-// While the daemon sleeps, no change begins or ends.
+// No change begins or ends before the boundary, if the clocks aren't changed.
 pub proof fn same_changes_until_the_boundary(changes: [Change], now: Instant, later: Instant) {
   require later.offset == now.offset, now.moment <= later.moment
   require later.moment - now.moment < time_to_boundary(changes, now)
@@ -158,4 +159,36 @@ pub proof fn same_changes_until_the_boundary(changes: [Change], now: Instant, la
   claim every change in changes { change.hours.include(later) == change.hours.include(now) } by {
     hours.nothing_happens_before_the_boundary(change.hours, now, later)
   }
+}
+
+// Whether the same changes are in force from `start` up to `end`, by the branch's clocks.
+spec fn is_quiet(changes: [Change], start: Moment, end: Moment, local: Zone) -> Bool {
+  every later: Moment {
+    if start <= later < end {
+      every change in changes {
+        change.hours.include(Instant.in_zone(later, local))
+          == change.hours.include(Instant.in_zone(start, local))
+      }
+    }
+  }
+}
+
+// Returns when the menu next has to be worked out, allowing for a change of the clocks.
+pub fn next_boundary(changes: [Change], start: Moment, local: Zone) -> Moment {
+  claim is_quiet(changes, start, result, local)
+  claim result >= start + 1us
+
+  now = Instant.in_zone(start, local)
+  boundary = now.wake_after(time_to_boundary(changes, now), local)
+  prove every later: Moment {
+    if start <= later < boundary {
+      every change in changes {
+        change.hours.include(Instant.in_zone(later, local)) == change.hours.include(now)
+      }
+    }
+  } by {
+    same_changes_until_the_boundary(changes, now, Instant.in_zone(later, local))
+  }
+
+  boundary
 }

@@ -44,10 +44,34 @@ pub fn run(command: RegisterCommand, local: Zone) {
   }
 }
 
+// That the delay is at most `longest_retry` is only tested.
+spec fn is_in_time_to_retry(wake: Moment) -> Bool {
+  last Clock.now returned now and last Backoff.next_delay returned delay and wake <= now + delay
+}
+
 fn Updater.round(edit self, watch: tasks.Watch) {
+  // Each round updates the registers from the daemon's book and the clock.
+  claim Updater.update_registers.calls.size == 1
+  claim before Updater.update_registers(_, used, at) {
+    (last Latest.book returned current and identical(used, current))
+      and (last Clock.now returned moment and at == Instant.in_zone(moment, old @local))
+  }
+
+  // It then sleeps until the next boundary, or after a failure, until the retry if that's sooner.
+  claim before sleep_between(start, end, _) {
+    (any Updater.update_registers(_, used, at) returned _ {
+      start == at.moment and end == resolve.next_boundary(used.changes, start, old @local)
+    })
+      or (any Updater.update_registers(_, used, at) failed _ {
+        start == at.moment
+          and end <= resolve.next_boundary(used.changes, start, old @local)
+          and is_in_time_to_retry(end)
+      })
+  }
+
   book = Latest.book()
   now = Instant.in_zone(Clock.now(), @local)
-  var wake = now.wake_after(resolve.time_to_boundary(book.changes, now), @local)
+  var wake = resolve.next_boundary(book.changes, now.moment, @local)
 
   @update_registers(book, now) catch e {
     if tasks.is_canceled() { return }
@@ -61,12 +85,25 @@ fn Updater.round(edit self, watch: tasks.Watch) {
 
 // Returns when the book is edited, or the clock leaves this stretch of time in either direction.
 fn sleep_between(start: Moment, end: Moment, watch: tasks.Watch) {
+  // No wait runs past the end, or leaves the clock unread for more than 5 seconds.
+  claim before nap(length, _) {
+    last Clock.now returned now and start <= now and now + length <= end and 0s < length <= 5s
+  }
+
+  // The clock is read between waits, and none follows an edit.
+  claim before nap(_, _) {
+    nap never returned :woke and after nap returned _ { Clock.now called }
+  }
+
   loop {
     now = Clock.now()
     if not (start <= now < end) { return }
-    if watch.wait(min(end - now, clock_check)) is not :timed_out { return }
+    if nap(min(end - now, clock_check), watch) is not :timed_out { return }
   }
 }
+
+// A claim can't name `Watch.wait`, so it names this.
+fn nap(length: Duration, watch: tasks.Watch) -> tasks.WaitEnd { watch.wait(length) }
 
 // Whether an item that was showing `before` now shows `after`, given what the command has accepted.
 spec fn has_become(name: Name, before: Listing?, after: Listing?) -> Bool {

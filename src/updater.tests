@@ -84,6 +84,20 @@ test "a failed update is retried with present values, and not with an offer that
   })
 }
 
+test "however long the command has been failing, it's tried again within 30 seconds" {
+  on_machine(() => {
+    _ = open_branch()
+    _ = sent()
+    Tills.set_trouble(:fails_late)
+    _ = ask("price 5 --item soup --until 1h --by ann")
+    for _ in 0..20 {
+      _ = sent()
+      wait(30s)
+      expect sent().has("soup 5.00")
+    }
+  })
+}
+
 test "an edit or a boundary that comes while the command is running isn't missed" {
   on_machine(() => {
     _ = open_branch()
