@@ -46,24 +46,64 @@ pub fn caveats(book: Book, added: Change, local: Zone) -> List<Text> {
 }
 
 pub fn preview(book: Book, at: Instant, local: Zone) -> Text {
+  claim fails == book.menu.is_empty()
+  claim if succeeds {
+    result.ends_with(unicode.format_table(preview_rows(book, at), [:left, :right]).trim_end())
+  }
+
   book.require_menu()
+  table = unicode.format_table(preview_rows(book, at), [:left, :right])
+  "at {moment_text(at.moment, local)}\n{table.trim_end()}"
+}
+
+fn preview_rows(book: Book, at: Instant) -> List<List<Text>> {
+  // There's a row for each item that the registers get at that moment, with the same values.
+  spec shown = resolve.listings(book.menu, book.changes, at).entry_list()
+  claim result.size == shown.size
+  claim every row, entry in shown {
+    result[row] is [name, price, availability]
+      and name == entry.key
+      and price == "{entry.value.price}"
+      and availability == availability_text(entry.value)
+  }
+
   var rows = List<List<Text>>()
   for name, listing in resolve.listings(book.menu, book.changes, at) {
     rows.push([name, "{listing.price}", availability_text(listing)])
   }
 
-  "at {moment_text(at.moment, local)}\n{unicode.format_table(rows, [:left, :right]).trim_end()}"
+  rows
 }
 
 fn availability_text(listing: Listing) -> Text {
+  claim (result == "available") == listing.is_available
+
   if listing.is_available { "available" } else { "unavailable" }
 }
 
 // Explains every item if `only` is none.
 pub fn explain(book: Book, only: Str?, at: Instant, local: Zone) -> Text {
+  claim fails == (book.menu.is_empty() or (only is some(name) and not book.menu.has(name)))
+  claim if succeeds {
+    result == explanation_lines(book, only, at, local).join("\n")
+  }
+
   book.require_menu()
   if only is some(name) and not book.menu.has(name) {
     fail refuse("the menu has no item named {name}")
+  }
+
+  explanation_lines(book, only, at, local).join("\n")
+}
+
+spec fn states(lines: [Text], name: Str, shown: Listing) -> Bool {
+  lines.has("{name} costs {shown.price}") and lines.has("{name} is {availability_text(shown)}")
+}
+
+fn explanation_lines(book: Book, only: Str?, at: Instant, local: Zone) -> List<Text> {
+  // Each item that's asked about is given the values that the registers get at that moment.
+  claim every name, shown in resolve.listings(book.menu, book.changes, at) {
+    if only is none or only == name { states(result, name, shown) }
   }
 
   active = resolve.in_force(book.changes, at)
@@ -72,6 +112,12 @@ pub fn explain(book: Book, only: Str?, at: Instant, local: Zone) -> Text {
   )
   var lines: List<Text> = ["at {moment_text(at.moment, local)}"]
   for name, item in book.menu {
+    invariant every done, its in book.menu {
+      if not _rest.has(done) and (only is none or only == done) {
+        states(lines, done, resolve.listing(done, its, active))
+      }
+    }
+
     if only is some(wanted) and name != wanted { continue }
     listing = resolve.listing(name, item, active)
     lines.push("{name} costs {listing.price}")
@@ -82,7 +128,7 @@ pub fn explain(book: Book, only: Str?, at: Instant, local: Zone) -> Text {
     lines.extend(reasons(:availability, name, item, active, waiting, local))
   }
 
-  lines.join("\n")
+  lines
 }
 
 // Returns a line for each change that bears on one aspect of an item, beginning with the winner.

@@ -73,7 +73,9 @@ pub fn read_moment(text: Str, base: Moment, local: Zone) -> Moment {
   moment
 }
 
-pub fn whole_second(moment: Moment) -> Moment { moment - (moment - Moment.epoch()) % 1s }
+pub fn whole_second(moment: Moment) -> Moment {
+  moment - 1us * moment.micros().floor_mod(1_000_000)
+}
 
 fn read_local_time(text: Str) -> LocalTime? {
   (date, rest) = text.cut(if text.has('T') { 'T' } else { ' ' })

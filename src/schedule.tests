@@ -27,6 +27,11 @@ test "a time of day is the next one even in the hour that's repeated" {
   expect read_moment("01:30", at("11-07T01:10:00-05:00"), new_york()) == at("11-07T01:30:00-05:00")
 }
 
+test "a moment is rounded down to its second, even before 1970" {
+  expect whole_second(Moment.epoch() + 1999ms) == Moment.epoch() + 1s
+  expect whole_second(Moment.epoch() - 1us) == Moment.epoch() - 1s
+}
+
 test "an end is counted from the start" {
   hours = read_at_noon(Schedule { from: "2027-03-05T22:00", until: each("02:00", "4h") })
   expect hours.starts == at("03-05T22:00:00-05:00") and hours.ends == at("03-06T02:00:00-05:00")

@@ -87,6 +87,19 @@ fn Server.answer(self, request: Request, is_head_office: Bool) -> Text {
     }
   }
 
+  // A preview or an explanation is of the daemon's book, at the time that was asked for.
+  claim if succeeds and request is :preview(preview) {
+    last Latest.book returned book
+      and last Server.instant(_, preview.at) returned at
+      and result == report.preview(book, at, @local)
+  }
+
+  claim if succeeds and request is :explain(question) {
+    last Latest.book returned book
+      and last Server.instant(_, question.at) returned at
+      and result == report.explain(book, question.item, at, @local)
+  }
+
   match request {
     :publish(publication) => {
       if not is_head_office { fail refuse("only head office's user may publish the menu") }
@@ -104,6 +117,18 @@ fn Server.answer(self, request: Request, is_head_office: Bool) -> Text {
 
 // The book has no history, so an answer about the past could be wrong.
 fn Server.instant(self, at: Str?) -> Instant {
+  // It's the time that was asked for, or else now, by the branch's clocks.
+  claim if succeeds { result == Instant.in_zone(result.moment, @local) }
+  claim if at is none {
+    succeeds and last Clock.now returned now and result.moment == now
+  }
+
+  claim if succeeds and at is some(text) {
+    last Clock.now returned now
+      and last schedule.read_moment(text, now, @local) returned asked
+      and result.moment == max(now, asked)
+  }
+
   now = Clock.now()
   moment = if at is some(text) { schedule.read_moment(text, now, @local) } else { now }
   if moment < schedule.whole_second(now) { fail refuse("that time has passed") }
