@@ -25,6 +25,15 @@ pub fn run(folder: Path, command: RegisterCommand, head_office_user: Int?) {
 
   claim before Server.serve(serving, _) { serving.folder == folder }
 
+  // Head office is the user that was named, or else the daemon's own.
+  claim before Server.serve(serving, _) {
+    if head_office_user is some(named) {
+      serving.head_office_user == named
+    } else {
+      last Process.user returned own and serving.head_office_user == own
+    }
+  }
+
   file_details.make_folder(folder, 0o750) catch io.Error { reason: :exists, .. } {}
 
   // The system releases the lock however this process ends, so it's never left stale.

@@ -12,11 +12,14 @@ import ./refusal { Refusal, refuse }
 import ./schedule { Schedule }
 import ./updater { RegisterCommand }
 import ./store
+import ./server
 
 claim never uses programs except [updater.Updater.update_registers]
 
-// The book changes only by `store.update`, in memory and on the disk.
-claim never uses store.Latest.replace except [store.update]
+// There's one way to change the book, so the claims along it cover every edit.
+claim never uses store.Latest.replace except [store.commit]
+claim never uses store.commit except [store.update]
+claim never uses store.update except [server.Server.serve_client]
 
 // Layers a branch's timed price and availability changes over head office's menu.
 data Options {

@@ -23,6 +23,33 @@ test "only head office's user may publish" {
   })
 }
 
+test "another user can add and cancel changes, but can't alter head office's menu" {
+  on_machine(() => {
+    open_branch().signal(:kill)
+    _ = start_daemon("--head-office-user 4321")
+    _ = Tills.take_updates()
+    saved = read_file("branch/book.json")
+    explained = ask("explain --at 10:00")
+
+    write_file("menu.csv", branch.menu_csv.replace("6.50,5.00", "4.00,1.00"))
+    expect_refusal("publish menu.csv --by hq", "only head office's user may publish the menu")
+    wait(1s)
+    expect read_file("branch/book.json") == saved and Tills.updates() == []
+    expect ask("explain --at 10:00") == explained
+
+    expect ask("discount 50% --item soup --until 12:00 --by ann").starts_with("added #1")
+    wait(1s)
+    expect ask("cancel 1 --by ann").starts_with("ann canceled #1")
+    wait(1s)
+    expect Tills.updates() == [
+      `{"whole_menu":false,"set":{"soup":{"price":5.00,"available":true}},"remove":[]}`,
+      `{"whole_menu":false,"set":{"soup":{"price":6.50,"available":true}},"remove":[]}`,
+    ]
+
+    expect ask("explain --at 10:00") == explained
+  })
+}
+
 test "an empty menu is refused" {
   on_machine(() => {
     _ = start_daemon()

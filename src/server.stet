@@ -22,7 +22,7 @@ const client_timeout = 10s
 pub data Server { folder: Path, head_office_user: Int, local: Zone }
 
 pub fn Server.serve(self, listener: net.Conn) {
-  claim never uses files except [store.update]
+  claim never uses files except [store.commit]
 
   tasks.workers(
     max_tasks: max_clients,
@@ -31,7 +31,18 @@ pub fn Server.serve(self, listener: net.Conn) {
   )
 }
 
+spec fn Server.is_serving_head_office(self) -> Bool {
+  last Sockets.peer_credentials returned :known(peer) and peer.user == @head_office_user
+}
+
 fn Server.serve_client(self, client: net.Conn) {
+  // Whatever another user asks for, head office's menu stays as it was.
+  claim before store.commit(_, book) {
+    @is_serving_head_office() or (last Latest.book returned was and identical(book.menu, was.menu))
+  }
+
+  claim before Server.answer(_, _, may_publish) { may_publish == @is_serving_head_office() }
+
   // This has to come from the kernel, since a request can name any author.
   is_head_office =
     Sockets.peer_credentials(client) is :known(peer) and peer.user == @head_office_user

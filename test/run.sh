@@ -91,6 +91,15 @@ wait $daemon
 "$PROGRAM" serve --run ./till --head-office-user $(($(id -u) + 1)) &
 daemon=$!
 wait_for "$PROGRAM" status
+cp branch/book.json book.before
+sed -i s/7.00,5.00/4.00,1.00/ menu.csv
 "$PROGRAM" publish menu.csv --by hq 2>&1 | grep -q "only head office's user"
+cmp branch/book.json book.before
+
+# That user can still add and cancel changes, under the menu and the bounds as they were.
+"$PROGRAM" discount 50% --item soup --until 1h --by ann
+wait_for last_update_is '{"whole_menu":false,"set":{"soup":{"price":5.00,"available":true}},"remove":[]}'
+"$PROGRAM" cancel 4 --by ann
+wait_for last_update_is '{"whole_menu":false,"set":{"soup":{"price":7.00,"available":true}},"remove":[]}'
 kill -TERM $daemon
 wait $daemon
