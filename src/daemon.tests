@@ -28,6 +28,14 @@ fn previewed(options: Str = "") -> List<Text> {
   ask("preview {options}").lines()[1..].map(line => line.words().list().join(" ")).sorted()
 }
 
+// Leaves out the heading, and the wording of each change after its number.
+fn explained(options: Str) -> List<Text> {
+  ask("explain {options}").lines()[1..].map(line => {
+    (change, verdict) = line.trim().cut_text(", by ann: ")
+    if verdict is some(text) { "{change.cut(' ').0} {text}" } else { Text(change) }
+  })
+}
+
 // The model shares no code with the program. It counts in cents, and in hours since Monday began.
 table Dish | category: Str {
   sandwich | "lunch"
@@ -55,6 +63,8 @@ table Edition | price: Int | min: Int | max: Int | has_soup: Bool {
   dear        | 800        | 700      | 900      | true
   cheap       | 500        | 450      | 550      | false
 }
+
+fn Edition.offers(self, dish: Dish) -> Bool { dish is not :soup or @has_soup }
 
 type Few = Int where 0 <= it <= 3
 type Timing = once(delay: Few, length: Few) | lunches | nights
@@ -87,37 +97,88 @@ fn Entry.applies(self, hour: Int) -> Bool {
   }
 }
 
-// Paints the changes over head office's values, from the widest and oldest to the narrowest.
-fn Model.menu_at(self, hour: Int) -> List<Text> {
-  Dish.all.map(dish => {
-    usual = @edition.price + Int(dish)
-    var cents = usual, is_available = true
-    for target in Target.all {
-      for entry in @entries {
-        if entry.target != target or not target.dishes.has(dish) or not entry.applies(hour) {
-          continue
-        }
+fn Entry.is_over(self, hour: Int) -> Bool {
+  @timing is :once(delay, length) and hour > @made + delay + length
+}
 
-        match entry.offer {
-          :a_third_off => cents = usual * 67 / 100
-          :a_dollar_off => cents = usual - 100
-          :six_dollars => cents = 600
-          :sold_out => is_available = false
-          :available => is_available = true
-        }
+// A dish's values, with the price before the bounds, and the changes that were painted on it.
+data Painted { asked: Int, price: Text, status: Text, coats: List<Entry> }
+
+// Paints the changes over head office's values, from the widest and oldest to the narrowest.
+fn Model.paint(self, dish: Dish, hour: Int) -> Painted {
+  usual = @edition.price + Int(dish)
+  var cents = usual, is_available = true, coats = List<Entry>()
+  for target in Target.all {
+    for entry in @entries {
+      if entry.target != target or not target.dishes.has(dish) or not entry.applies(hour) {
+        continue
+      }
+
+      coats.push(entry)
+      match entry.offer {
+        :a_third_off => cents = usual * 67 / 100
+        :a_dollar_off => cents = usual - 100
+        :six_dollars => cents = 600
+        :sold_out => is_available = false
+        :available => is_available = true
       }
     }
+  }
 
-    if dish is :soup and not @edition.has_soup { is_available = false }
-    "{dish.name} {dollars(cents.clamp(@edition.min, @edition.max))} {if is_available { "available" } else { "unavailable" }}"
+  price = dollars(cents.clamp(@edition.min, @edition.max))
+  status = if is_available and @edition.offers(dish) { "available" } else { "unavailable" }
+  Painted { asked: cents, price, status, coats }
+}
+
+fn Model.menu_at(self, hour: Int) -> List<Text> {
+  Dish.all.map(dish => {
+    painted = @paint(dish, hour)
+    "{dish.name} {painted.price} {painted.status}"
   })
+}
+
+fn Model.explanation(self, dish: Dish, hour: Int) -> List<Text> {
+  painted = @paint(dish, hour)
+  bounds = "{dollars(@edition.min)} to {dollars(@edition.max)}"
+  var gives = "gives {dollars(painted.asked)}"
+  if painted.asked < @edition.min { gives += ", which is raised to the minimum" }
+  if painted.asked > @edition.max { gives += ", which is lowered to the maximum" }
+  (stance, outcome) = if @edition.offers(dish) {
+    ("offers it", "applies")
+  } else {
+    ("has withdrawn it", "loses to head office")
+  }
+
+  var lines: List<Text> = ["{dish.name} costs {painted.price}"]
+  lines.push("head office asks {dollars(@edition.price + Int(dish))}, and allows {bounds}")
+  lines.extend(@verdicts(dish, hour, true, gives))
+  lines.push("{dish.name} is {painted.status}")
+  lines.push("head office {stance}")
+  lines + @verdicts(dish, hour, false, outcome)
+}
+
+fn Model.verdicts(self, dish: Dish, hour: Int, is_price: Bool, of_winner: Str) -> List<Text> {
+  rivals =
+    @entries.filter(entry => entry.offer.is_price == is_price and entry.target.dishes.has(dish))
+  coats = @paint(dish, hour).coats
+  var lines = List<Text>()
+  if coats.last_where(coat => rivals.has(coat)) is some(top) {
+    lines.push("#{top.id} {of_winner}")
+    for entry in rivals.filter(rival => rival != top and coats.has(rival)) {
+      why = if entry.target == top.target { "newer" } else { "narrower" }
+      lines.push("#{entry.id} loses to #{top.id}, which is {why}")
+    }
+  }
+
+  waiting = rivals.filter(entry => not coats.has(entry) and not entry.is_over(hour))
+  lines + waiting.map(entry => "#{entry.id} outside its hours")
 }
 
 fn Model.publish(edit self, edition: Edition) {
   @edition = edition
   rows = Dish.all.map(dish => {
     prices = [edition.price + Int(dish), edition.min, edition.max].map(dollars).join(",")
-    "{dish.name},{dish.category},{prices},{dish is not :soup or edition.has_soup}\n"
+    "{dish.name},{dish.category},{prices},{edition.offers(dish)}\n"
   })
 
   write_file("menu.csv", "item,category,price,min,max,available\n{rows.join("")}")
@@ -141,10 +202,7 @@ fn Model.add(edit self, offer: Offer, target: Target, timing: Timing) {
 }
 
 fn Model.cancel(edit self, id: Int) {
-  exists = @entries.any(
-    entry => entry.id == id
-      and (entry.timing is not :once(delay, length) or @hour <= entry.made + delay + length)
-  )
+  exists = @entries.any(entry => entry.id == id and not entry.is_over(@hour))
   expect run_command("cancel {id} --by ann").exit_code == if exists { 0 } else { 1 }
   @entries.retain(entry => entry.id != id)
 }
@@ -155,7 +213,7 @@ fn Model.pass(edit self, hours: Int) {
   wait(6s)
 }
 
-test "the registers and the previews agree with a plain model" (steps: Steps) {
+test "the registers, previews and explanations agree with a plain model" (steps: Steps) {
   on_machine(() => {
     var process = start_daemon(), model = Model {}
     model.publish(:usual)
@@ -182,7 +240,11 @@ test "the registers and the previews agree with a plain model" (steps: Steps) {
 
       wait(1s)
       expect registers_show() == model.menu_at(model.hour)
-      expect previewed("--at {hour_text(model.hour + 2)}") == model.menu_at(model.hour + 2)
+      expect explained("soup") == model.explanation(:soup, model.hour)
+      later = model.hour + 2
+      expect previewed("--at {hour_text(later)}") == model.menu_at(later)
+      expect explained("--at {hour_text(later)}")
+        == Dish.all.flat_map(dish => model.explanation(dish, later))
     }
   })
 }
