@@ -36,17 +36,55 @@ fn explained(options: Str) -> List<Text> {
   })
 }
 
-// The model shares no code with the program. It counts in cents, and in hours since Monday began.
-table Dish | category: Str {
-  sandwich | "lunch"
-  soup     | "lunch"
-  tea      | "drinks"
+// The model shares no code with the program. It counts in cents, and in hours since Monday began
+// in UTC.
+type Dish = pie | sandwich | soup | tea
+
+// The dishes that head office lists in each category.
+table Lineup           | lunch: List<Dish>        | drinks: List<Dish> {
+  usual                | [:sandwich, :soup]       | [:tea]
+  soup_dropped         | [:sandwich]              | [:tea]
+  pie_added            | [:pie, :sandwich, :soup] | [:tea]
+  soup_and_tea_swapped | [:sandwich, :tea]        | [:soup]
+  no_lunch             | []                       | [:soup, :tea]
 }
 
-table Target | option: Str        | dishes: List<Dish> {
-  everything | "--all"            | [:sandwich, :soup, :tea]
-  lunch      | "--category lunch" | [:sandwich, :soup]
-  soup       | "--item soup"      | [:soup]
+fn Lineup.dishes(self) -> List<Dish> {
+  Dish.all.filter(dish => @lunch.has(dish) or @drinks.has(dish))
+}
+
+table Target | option: Str {
+  everything | "--all"
+  lunch      | "--category lunch"
+  soup       | "--item soup"
+}
+
+fn Lineup.dishes_in(self, target: Target) -> List<Dish> {
+  @dishes().filter(dish => match target {
+    :everything => true
+    :lunch => @lunch.has(dish)
+    :soup => dish is :soup
+  })
+}
+
+// How many whole hours the branch's clocks are ahead of UTC, before and from 14:00 UTC on Monday.
+// Where they change, they skip lunch's last hour or repeat it.
+table Place | zone: Str             | ahead: Int | ahead_later: Int | minutes: Str {
+  utc       | "UTC"                 | 0          | 0                | "00"
+  east      | "EAST-13"             | 13         | 13               | "00"
+  west      | "WEST3:30"            | -4         | -4               | "30"
+  spring    | "STD1DST,J60/13,J300" | -1         | 0                | "00"
+  autumn    | "STD1DST,J300,J60/14" | 0          | -1               | "00"
+}
+
+fn Place.clock_hour(self, hour: Int) -> Int {
+  hour + if hour < 14 { @ahead } else { @ahead_later }
+}
+
+fn Place.time_text(self, hour: Int) -> Text {
+  // A local time can't name an hour's second showing.
+  if @clock_hour(hour) == @clock_hour(hour - 1) { return "{hour_text(hour)}:00:00Z" }
+  "{hour_text(@clock_hour(hour))}:{@minutes}"
 }
 
 table Offer    | command: Str   | is_price: Bool {
@@ -72,7 +110,7 @@ type Timing = once(delay: Few, length: Few) | lunches | nights
 type Step =
   | add(Offer, Target, Timing)
   | cancel(Few)
-  | publish(Edition)
+  | publish(Edition, Lineup)
   | pass(Few)
   | next_day
   | restart
@@ -81,19 +119,28 @@ type Step =
 type Steps = List<Step> where it.size <= 14
 
 data Entry { id: Int, offer: Offer, target: Target, timing: Timing, made: Int }
-data Model { edition: Edition = :usual, entries: List<Entry> = [], last_id: Int = 0, hour: Int = 9 }
+
+data Model {
+  place: Place,
+  edition: Edition = :usual,
+  lineup: Lineup = :usual,
+  entries: List<Entry> = [],
+  last_id: Int = 0,
+  hour: Int = 9,
+}
 
 fn dollars(cents: Int) -> Text { "{cents / 100}.{(cents % 100).zero_pad(2)}" }
 
 fn hour_text(hour: Int) -> Text {
-  "2027-03-{(hour / 24 + 1).zero_pad(2)}T{(hour % 24).zero_pad(2)}:00"
+  "2027-03-{(hour / 24 + 1).zero_pad(2)}T{(hour % 24).zero_pad(2)}"
 }
 
-fn Entry.applies(self, hour: Int) -> Bool {
+fn Entry.applies(self, hour: Int, place: Place) -> Bool {
+  clock = place.clock_hour(hour)
   match @timing {
     :once(delay, length) => @made + delay <= hour <= @made + delay + length
-    :lunches => hour / 24 % 7 < 5 and hour % 24 is 11 | 12 | 13
-    :nights => hour % 24 >= 15 or hour % 24 < 10
+    :lunches => clock / 24 % 7 < 5 and clock % 24 is 11 | 12 | 13
+    :nights => clock % 24 >= 15 or clock % 24 < 10
   }
 }
 
@@ -109,11 +156,9 @@ fn Model.paint(self, dish: Dish, hour: Int) -> Painted {
   usual = @edition.price + Int(dish)
   var cents = usual, is_available = true, coats = List<Entry>()
   for target in Target.all {
+    if not @lineup.dishes_in(target).has(dish) { continue }
     for entry in @entries {
-      if entry.target != target or not target.dishes.has(dish) or not entry.applies(hour) {
-        continue
-      }
-
+      if entry.target != target or not entry.applies(hour, @place) { continue }
       coats.push(entry)
       match entry.offer {
         :a_third_off => cents = usual * 67 / 100
@@ -131,7 +176,7 @@ fn Model.paint(self, dish: Dish, hour: Int) -> Painted {
 }
 
 fn Model.menu_at(self, hour: Int) -> List<Text> {
-  Dish.all.map(dish => {
+  @lineup.dishes().map(dish => {
     painted = @paint(dish, hour)
     "{dish.name} {painted.price} {painted.status}"
   })
@@ -158,8 +203,9 @@ fn Model.explanation(self, dish: Dish, hour: Int) -> List<Text> {
 }
 
 fn Model.verdicts(self, dish: Dish, hour: Int, is_price: Bool, of_winner: Str) -> List<Text> {
-  rivals =
-    @entries.filter(entry => entry.offer.is_price == is_price and entry.target.dishes.has(dish))
+  rivals = @entries.filter(
+    entry => entry.offer.is_price == is_price and @lineup.dishes_in(entry.target).has(dish)
+  )
   coats = @paint(dish, hour).coats
   var lines = List<Text>()
   if coats.last_where(coat => rivals.has(coat)) is some(top) {
@@ -174,11 +220,12 @@ fn Model.verdicts(self, dish: Dish, hour: Int, is_price: Bool, of_winner: Str) -
   lines + waiting.map(entry => "#{entry.id} outside its hours")
 }
 
-fn Model.publish(edit self, edition: Edition) {
-  @edition = edition
-  rows = Dish.all.map(dish => {
+fn Model.publish(edit self, edition: Edition, lineup: Lineup) {
+  (@edition, @lineup) = (edition, lineup)
+  rows = lineup.dishes().map(dish => {
+    category = if lineup.lunch.has(dish) { "lunch" } else { "drinks" }
     prices = [edition.price + Int(dish), edition.min, edition.max].map(dollars).join(",")
-    "{dish.name},{dish.category},{prices},{edition.offers(dish)}\n"
+    "{dish.name},{category},{prices},{edition.offers(dish)}\n"
   })
 
   write_file("menu.csv", "item,category,price,min,max,available\n{rows.join("")}")
@@ -187,12 +234,13 @@ fn Model.publish(edit self, edition: Edition) {
 
 fn Model.add(edit self, offer: Offer, target: Target, timing: Timing) {
   when: Text = match timing {
-    :once(delay, length) => "--from {hour_text(@hour + delay)} --until {length + 1}h"
+    :once(delay, length) => "--from {@place.time_text(@hour + delay)} --until {length + 1}h"
     :lunches => "--hours 11:00-14:00 --days mon-fri"
     :nights => "--hours 15:00-10:00"
   }
 
-  is_allowed = offer is not :six_dollars or @edition.min <= 600 <= @edition.max
+  is_allowed = not @lineup.dishes_in(target).is_empty()
+    and (offer is not :six_dollars or @edition.min <= 600 <= @edition.max)
   result = run_command("{offer.command} {target.option} {when} --by ann")
   expect result.exit_code == if is_allowed { 0 } else { 1 }
   if is_allowed {
@@ -213,15 +261,31 @@ fn Model.pass(edit self, hours: Int) {
   wait(6s)
 }
 
-test "the registers, previews and explanations agree with a plain model" (steps: Steps) {
-  on_machine(() => {
-    var process = start_daemon(), model = Model {}
-    model.publish(:usual)
+fn Model.check(self) {
+  expect registers_show() == @menu_at(@hour)
+  if @lineup.dishes().has(:soup) {
+    expect explained("soup") == @explanation(:soup, @hour)
+  } else {
+    branch.expect_refusal("explain soup", "the menu has no item named soup")
+  }
+
+  // The second of these reaches the weekend.
+  for later in [@hour + 2, @hour + 2 + 5 * 24] {
+    at = "--at {@place.time_text(later)}"
+    expect previewed(at) == @menu_at(later)
+    expect explained(at) == @lineup.dishes().flat_map(dish => @explanation(dish, later))
+  }
+}
+
+fn compare_with_model(place: Place, steps: [Step]) {
+  on_machine(place.zone, () => {
+    var process = start_daemon(), model = Model { place }
+    model.publish(:usual, :usual)
     for step in steps {
       match step {
         :add(offer, target, timing) => model.add(offer, target, timing)
         :cancel(index) => model.cancel(index + 1)
-        :publish(edition) => model.publish(edition)
+        :publish(edition, lineup) => model.publish(edition, lineup)
         :pass(hours) => model.pass(hours + 1)
         :next_day => model.pass(24)
         :restart => {
@@ -239,14 +303,33 @@ test "the registers, previews and explanations agree with a plain model" (steps:
       }
 
       wait(1s)
-      expect registers_show() == model.menu_at(model.hour)
-      expect explained("soup") == model.explanation(:soup, model.hour)
-      later = model.hour + 2
-      expect previewed("--at {hour_text(later)}") == model.menu_at(later)
-      expect explained("--at {hour_text(later)}")
-        == Dish.all.flat_map(dish => model.explanation(dish, later))
+      model.check()
     }
   })
+}
+
+test "the registers, previews and explanations agree with a plain model" (steps: Steps) {
+  compare_with_model(each(Place.all), steps)
+}
+
+// Generated steps seldom have this many changes in force while head office rearranges the menu.
+test "a busy day agrees with the model, in each place and with each lineup" {
+  compare_with_model(each(Place.all), [
+    :add(:a_third_off, :lunch, :lunches),
+    :add(:six_dollars, :soup, :once(2, 3)),
+    :add(:a_dollar_off, :everything, :once(1, 3)),
+    :add(:sold_out, :lunch, :nights),
+    :add(:available, :lunch, :once(3, 3)),
+    :pass(1),
+    :publish(:cheap, each(Lineup.all)),
+    :pass(1),
+    :pass(0),
+    :pass(0),
+    :outage,
+    :restart,
+    :publish(:dear, :usual),
+    :pass(0),
+  ])
 }
 
 test "clients that act at once each get their own change, and none is lost" {
