@@ -98,6 +98,15 @@ fn Server.answer(self, request: Request, is_head_office: Bool) -> Text {
     }
   }
 
+  // No request frees an id, or loses a change that hasn't ended and that it doesn't cancel.
+  claim before store.commit(_, book) {
+    last Latest.book returned was and book.last_id >= was.last_id and every change in was.changes {
+      book.changes.has(change)
+        or (request is :cancel(cancellation) and cancellation.id == change.id)
+        or (last Clock.now returned now and change.hours.has_ended(now))
+    }
+  }
+
   // A preview or an explanation is of the daemon's book, at the time that was asked for.
   claim if succeeds and request is :preview(preview) {
     last Latest.book returned book
