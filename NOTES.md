@@ -20,6 +20,7 @@ SPEC.md is silent on these. Each says what the program does today.
 ## Other rules
 - A percentage discount rounds the price down to the cent.
 - A discount of 0 exempts an item from a wider discount.
+- A confirmed change's id is never used again.
 - Names are matched exactly, including their case.
 - Hours include their start and not their end.
 - A window that passes midnight belongs to the day on which it opens. Equal times make a window of 24 hours.

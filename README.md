@@ -66,14 +66,35 @@ Other programs can send a line of JSON on each connection, and get back a line w
 
     {"do":"add","scope":{"item":"soup"},"effect":"sold_out","when":{"until":"06:00"},"author":"bo"}
 
-## What's proved
-- Every price that's handed to the register command is within the bounds of the menu that it was worked out from, and no item that head office has withdrawn is sent as available.
-- An item's values come from the highest-ranking change that's in force, or from head office if there's none. A change has no effect outside its hours, and a discount is right to the cent and never raises a price.
-- No change begins or ends before the boundary that the daemon works out, as long as the offset from UTC stays the same.
-- A planned update takes the registers to exactly the wanted menu, whatever part of a failed one they applied, and holds nothing that they're known to have.
-- An edit succeeds only after a save has. Publishing, adding and canceling lose no other change that has yet to end.
+## What's proved, and where each proof stops
+The numbers are those of the rules in NOTES.md.
 
-## What's only tested
-The rest is only tested, including reading times and CSV, which changes compete for an item, days of the week and time zones, waking on time, recording how each run of the command ended, what a save holds, previews and explanations, and who may publish. The tests run the whole daemon against a plain model, with several clients at once, and through simulated crashes, power cuts and disk faults. The scripts in test/ use a real socket, processes and signals, and a menu of 150,000 items.
+1. **Bounds.** Every price that's handed to the register command is within the bounds of the menu that it was worked out from. A discount is right to the cent and never raises a price.
 
-Head office's prices are checked against their own bounds at run time, as they arrive and when they're loaded.
+   *Only tested:* reading the CSV and the command line.
+2. **Where a value comes from.** An item's price and its availability each come from the highest-ranking change in force that's for that item, its category or the whole menu, or from head office if there's none. A new change has the scope, effect and author that were asked for, and the hours that were read from the request, and no other appears with it. Once its hours are read, the book refuses it only if it covers no item, names a price outside the bounds, or has no time left.
+
+   *Only tested:* reading times and hours, and refusing a window that never comes round.
+3. **Hours.** A change has no effect outside its hours. Each update is worked out from a fresh look at the book and the clock. The daemon then asks for no sleep that would pass the start or end of a change, even when summer time begins or ends, and none of over 5 seconds.
+
+   *Only tested:* which weekday and time of day a moment is, that a sleep ends on time, and that an edit ends it early. A boundary that passes while the register command is running waits for that run to end.
+4. **The registers.** An update succeeds only if the command exited with 0, or there was nothing to send. Whatever the daemon's record said that the registers might be showing, they then show exactly the present menu. After a failure, the record allows for any part having been applied. The whole menu is sent until it's first accepted, and after that, nothing that the registers are known to have. This assumes that the command does as it's told, and that nothing else changes the registers.
+
+   *Only tested:* that the daemon keeps trying, within 30 seconds, that its record is left alone between updates, and `status`.
+5. **Confirmed edits.** A publish, an add or a cancel is confirmed only after a book that has it was saved to book.json, and the daemon has turned to that same book. No edit drops a change that hasn't ended, except the one that it cancels. A daemon that reads those bytes at its start goes by that book. A book's ids all differ, and no edit frees one for reuse.
+
+   *Only tested:* that the saved file survives a crash or a power cut, and that clients who edit at once take turns. The proofs are about one request at a time.
+6. **Previews and explanations.** Each states, for every item that was asked about, the price and availability that the registers would get from the daemon's present book at that moment.
+
+   *Only tested:* reading `--at`, the layout, the reasons that an explanation gives and that it says nothing more, and that both use the same time zone as the updates.
+7. **Head office.** No request alters head office's menu unless the kernel says that it came from head office's user. No item that head office has withdrawn is sent as available.
+
+   *Only tested:* the modes of the socket and book.json, and that another user can still add and cancel changes. Those tests run as one user, and name a different one as head office.
+
+The proofs don't rule out a panic. The socket's limits, decoding requests and printing replies are only tested too.
+
+## What's checked at run time
+Head office's prices are checked against their own bounds, as they arrive and when they're loaded. The changes' ids are checked when they're loaded.
+
+## The tests
+The whole daemon's updates, previews and explanations are compared with a plain model's. That runs in five time zones, two of which change their clocks, while head office reprices, drops, adds and moves items. Other tests have several clients act at once, and simulate crashes, power cuts and disk faults during each kind of edit. The scripts in test/ use a real socket, processes and signals, and a menu of 150,000 items.
