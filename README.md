@@ -78,7 +78,7 @@ The numbers are those of the rules in NOTES.md.
 3. **Hours.** A change has no effect outside its hours. Each update is worked out from a fresh look at the book and the clock. The daemon then asks for no sleep that would pass the start or end of a change, even when summer time begins or ends, and none of over 5 seconds.
 
    *Only tested:* which weekday and time of day a moment is, that a sleep ends on time, and that an edit ends it early. A boundary that passes while the register command is running waits for that run to end.
-4. **The registers.** An update succeeds only if the command exited with 0, or there was nothing to send. Whatever the daemon's record said that the registers might be showing, they then show exactly the present menu. After a failure, the record allows for any part having been applied. The whole menu is sent until it's first accepted, and after that, nothing that the registers are known to have. This assumes that the command does as it's told, and that nothing else changes the registers.
+4. **The registers.** Once there's a menu, an update succeeds only if the command exited with 0, or there was nothing to send. Whatever the daemon's record said that the registers might be showing, they then show exactly the present menu. After a failure, the record allows for any part having been applied. The whole menu is sent until it's first accepted, and after that, nothing that the registers are known to have. This assumes that the command does as it's told, and that nothing else changes the registers.
 
    *Only tested:* that the daemon keeps trying, within 30 seconds, that its record is left alone between updates, and `status`.
 5. **Confirmed edits.** A publish, an add or a cancel is confirmed only after a book that has it was saved to book.json, and the daemon has turned to that same book. No edit drops a change that hasn't ended, except the one that it cancels. A daemon that reads those bytes at its start goes by that book. A book's ids all differ, and no edit frees one for reuse.

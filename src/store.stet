@@ -96,6 +96,10 @@ fn edit_copy(start: Book, change: fn(edit Book) -> Text fails Refusal) -> (Book,
 }
 
 fn commit(folder: Path, take book: Book) {
+  // Nothing but this book is written.
+  claim before io.save_private(_, contents) { json.spells(contents, old book) }
+  claim never uses files except [files.read, io.save_private]
+
   // Even if the save fails, the daemon never turns to a book that the file doesn't hold.
   claim before Latest.replace(adopted) {
     identical(adopted, old book) and (was_saved(folder, old book) or was_read(folder, old book))
