@@ -44,6 +44,25 @@ test "two times of day mean the first such stretch that isn't over" {
   expect night.starts == at("03-01T22:00:00-05:00") and night.ends == at("03-02T02:00:00-05:00")
 }
 
+test "a stretch that has just ended doesn't begin again at once when the clocks go back" {
+  // It's 23:40, and at midnight Santiago's clocks go back to 23:00.
+  santiago = tzdata.load("America/Santiago") else panic("that's a zone")
+  hours = Schedule { from: "18:00", until: "23:30" }.read(at("04-03T23:40:00-03:00"), santiago)
+  expect hours.starts == at("04-04T18:00:00-04:00") and hours.ends == at("04-04T23:30:00-04:00")
+}
+
+test "a stretch can end at a time that the clocks skip, even if they jump to the next day" {
+  // Nuuk's clocks jump from 23:00 to midnight.
+  nuuk = tzdata.load("America/Nuuk") else panic("that's a zone")
+  hours = Schedule { from: "18:00", until: "23:00" }.read(at("03-27T12:00:00-02:00"), nuuk)
+  expect hours.starts == at("03-27T18:00:00-02:00") and hours.ends == at("03-27T23:00:00-02:00")
+}
+
+test "a stretch that the clocks skip is empty, and doesn't last until the next day" {
+  hours = read_at_noon(Schedule { from: "2027-03-14T02:00", until: each("02:30", "03:00") })
+  expect hours.starts == at("03-14T03:00:00-04:00") and hours.ends == hours.starts
+}
+
 test "hours default to every day, and days to the whole day" {
   expect read_at_noon(Schedule { hours: "11:30-14:00" }).weekly
     == Weekly { days: [:mon, :tue, :wed, :thu, :fri, :sat, :sun], opens: 690, closes: 840 }
