@@ -99,3 +99,78 @@ test "days and hours that never come before the end are refused" {
 
   expect read_at_noon(Schedule { days: "sat", until: "2027-03-06T00:01" }) succeeds
 }
+
+// The days on which the clocks change. Lord Howe's move by half an hour.
+table ClockChange  | zone: Str             | day: Str {
+  new_york_forward | "America/New_York"    | "03-14"
+  new_york_back    | "America/New_York"    | "11-07"
+  santiago_forward | "America/Santiago"    | "09-05"
+  santiago_back    | "America/Santiago"    | "04-04"
+  nuuk_forward     | "America/Nuuk"        | "03-28"
+  nuuk_back        | "America/Nuuk"        | "10-31"
+  havana_back      | "America/Havana"      | "11-07"
+  howe_forward     | "Australia/Lord_Howe" | "10-02"
+  howe_back        | "Australia/Lord_Howe" | "04-03"
+}
+
+// The clocks reach a quarter of an hour, which is counted from 1970, by showing it or skipping it.
+data Tick { moment: Moment, quarter: Int }
+
+// Watches the clocks for three days on each side of `middle`.
+fn ticks_around(middle: Moment, local: Zone) -> List<Tick> {
+  var ticks = List<Tick>()
+  for step in -288..=288 {
+    moment = middle + 15m * step
+    shown = (moment.seconds() + local.offset_at(moment).seconds) / 900
+    first = if ticks.last() is some(tick) { min(tick.quarter + 1, shown) } else { shown }
+    for quarter in first..=shown { ticks.push(Tick { moment, quarter }) }
+  }
+
+  ticks
+}
+
+// Returns the position of the first tick after `position` that has the same time of day as `like`.
+fn next_tick(ticks: [Tick], position: Int, like: Int) -> Int {
+  later = ticks[position + 1..].find_where(tick => (tick.quarter - like).floor_mod(96) == 0)
+  position + 1 + (later else panic("every day has that time"))
+}
+
+fn dated_text(quarter: Int) -> Text {
+  Zone.new_utc().format("%Y-%m-%dT%H:%M", Moment.epoch() + 15m * quarter)
+}
+
+fn time_text(quarter: Int) -> Text { dated_text(quarter).last_bytes(5) }
+
+test "a change begins and ends when someone who watched the clocks would begin and end it" {
+  change = each(ClockChange.all)
+  local = tzdata.load(change.zone) else panic("that's a zone")
+  jump = local.next_change(at("{change.day}T00:00:00Z")) else panic("the clocks change")
+  ticks = ticks_around(jump, local)
+  middle = ticks.first_where(tick => tick.moment == jump)?.quarter else panic("that's a tick")
+  steps = [-40, -9, -5, -4, -3, -1, 0, 1, 2, 3, 4, 5, 9, 40]
+  now = jump + 15m * each(steps) + each(0m, 5m)
+  present = ticks.find_last_where(tick => tick.moment <= now) else panic("that's a tick")
+
+  for opens in steps.map(step => middle + step) {
+    for closes in steps.map(step => middle + step) {
+      until = time_text(closes)
+      (opening, closing) = (next_tick(ticks, present, opens), next_tick(ticks, present, closes))
+
+      // The clocks are between the two times if the second is nearer on the dial, or they're equal.
+      shown = ticks[present].quarter
+      has_begun = (closes - shown - 1).floor_mod(96) <= (opens - shown - 1).floor_mod(96)
+      hours = Schedule { from: time_text(opens), until }.read(now, local)
+      if has_begun {
+        expect hours.starts is some(start) and start <= now and hours.ends == ticks[closing].moment
+      } else {
+        expect hours.starts == ticks[opening].moment
+        expect hours.ends == ticks[next_tick(ticks, opening, closes)].moment
+      }
+
+      first = ticks.find_where(tick => tick.quarter == opens) else panic("that's a tick")
+      dated = Schedule { from: dated_text(opens), until }.read(now, local)
+      expect dated.starts == ticks[first].moment
+      expect dated.ends == ticks[next_tick(ticks, first, closes)].moment
+    }
+  }
+}
