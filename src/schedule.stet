@@ -37,40 +37,66 @@ fn ever_applies(hours: Hours, now: Moment, local: Zone) -> Bool {
 fn Schedule.parse(self, now: Moment, local: Zone) -> Hours {
   weekly = read_weekly(@hours, @days)
   if @until is none and weekly is none { fail refuse("a change needs --until, --hours or --days") }
+  present = Showing.of(now, local)
 
   // "From 11:30 until 14:00" still means today when it's said at 11:35.
   if @from is some(from)
       and TimeOfDay.parse(from) is some(opens)
       and @until is some(until)
-      and TimeOfDay.parse(until) is some(closes) {
-    ends = next_showing(closes, now, local)
-    date = plus_days(local.to_local(ends).date, if opens < closes { 0 } else { -1 })
-    return Hours { starts: showings(LocalTime { date, time: opens }, local)[0], ends, weekly }
+      and TimeOfDay.parse(until) is some(closes)
+      and is_between(present.wall.time, opens, closes) {
+    date = plus_days(present.wall.date, if opens <= present.wall.time { 0 } else { -1 })
+    start = showings(LocalTime { date, time: opens }, local)[0]
+    return Hours { starts: start.moment, ends: next_showing(closes, present, local).moment, weekly }
   }
 
-  starts: Moment? = if @from is some(from) { read_moment(from, now, local) } else { none }
+  start: Showing? = if @from is some(from) { read_showing(from, present, local) } else { none }
+  starts = start?.moment
   until = @until else return Hours { starts, ends: none, weekly }
-  Hours { starts, ends: read_moment(until, starts else now, local), weekly }
+  Hours { starts, ends: read_showing(until, start else present, local).moment, weekly }
+}
+
+fn is_between(time_of_day: TimeOfDay, opens: TimeOfDay, closes: TimeOfDay) -> Bool {
+  if opens < closes { return opens <= time_of_day < closes }
+  opens <= time_of_day or time_of_day < closes
+}
+
+// A time on the clocks, and the moment when they show it or jump over it. All the times in a jump
+// share one moment, so only `wall` can put them in order.
+data Showing { moment: Moment, wall: LocalTime }
+
+fn Showing.of(moment: Moment, local: Zone) -> Showing {
+  Showing { moment, wall: local.to_local(moment) }
+}
+
+fn Showing.is_after(self, other: Showing) -> Bool {
+  (@moment, @wall.date, @wall.time) > (other.moment, other.wall.date, other.wall.time)
+}
+
+pub fn read_moment(text: Str, now: Moment, local: Zone) -> Moment {
+  read_showing(text, Showing.of(now, local), local).moment
 }
 
 // A time of day or a length of time is counted from `base`.
-pub fn read_moment(text: Str, base: Moment, local: Zone) -> Moment {
-  moment = if TimeOfDay.parse(text) is some(time_of_day) {
+fn read_showing(text: Str, base: Showing, local: Zone) -> Showing {
+  showing = if TimeOfDay.parse(text) is some(time_of_day) {
     next_showing(time_of_day, base, local)
   } else if read_local_time(text) is some(wall) {
     showings(wall, local)[0]
   } else if time.parse_duration(text) is some(length) {
-    whole_second(base) + length
+    Showing.of(whole_second(base.moment) + length, local)
+  } else if time.parse(text) is some(moment) {
+    Showing.of(moment, local)
   } else {
-    time.parse(text) else fail refuse("{text} isn't a time, such as 14:00, 2027-03-01T14:00 or 90m")
+    fail refuse("{text} isn't a time, such as 14:00, 2027-03-01T14:00 or 90m")
   }
 
   // Dates are saved with four digits for the year.
-  if not (time.min_millis <= moment.ms() <= time.max_millis) {
+  if not (time.min_millis <= showing.moment.ms() <= time.max_millis) {
     fail refuse("{text} is too far off")
   }
 
-  moment
+  showing
 }
 
 pub fn whole_second(moment: Moment) -> Moment {
@@ -83,19 +109,21 @@ fn read_local_time(text: Str) -> LocalTime? {
 }
 
 // Returns when the clocks show `wall`, in order. If they jump over it, that's the time of the jump.
-fn showings(wall: LocalTime, local: Zone) -> List<Moment> {
-  match local.to_moment(wall) {
+fn showings(wall: LocalTime, local: Zone) -> List<Showing> {
+  moments: List<Moment> = match local.to_moment(wall) {
     :unique(moment) => [moment]
     :ambiguous(first, second) => [first, second]
     :skipped(before, _) => [local.next_change(before) else panic("the clocks jumped")]
   }
+
+  moments.map(moment => Showing { moment, wall })
 }
 
-fn next_showing(time_of_day: TimeOfDay, after: Moment, local: Zone) -> Moment {
-  var date = local.to_local(after).date
+fn next_showing(time_of_day: TimeOfDay, after: Showing, local: Zone) -> Showing {
+  var date = after.wall.date
   loop {
-    moments = showings(LocalTime { date, time: time_of_day }, local)
-    if moments.first_where(moment => moment > after) is some(next) { return next }
+    candidates = showings(LocalTime { date, time: time_of_day }, local)
+    if candidates.first_where(showing => showing.is_after(after)) is some(next) { return next }
     date = plus_days(date, 1)
   }
 }

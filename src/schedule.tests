@@ -37,7 +37,7 @@ test "an end is counted from the start" {
   expect hours.starts == at("03-05T22:00:00-05:00") and hours.ends == at("03-06T02:00:00-05:00")
 }
 
-test "two times of day mean the first such stretch that isn't over" {
+test "two times of day mean the stretch that has begun, or else the next" {
   begun = read_at_noon(Schedule { from: "11:30", until: "14:00" })
   expect begun.starts == at("03-01T11:30:00-05:00") and begun.ends == at("03-01T14:00:00-05:00")
   night = read_at_noon(Schedule { from: "22:00", until: "02:00" })
