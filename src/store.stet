@@ -5,6 +5,7 @@ import json
 import semaphore
 import tasks
 import ./book { Book }
+import ./home { Home }
 import ./refusal { Refusal }
 
 pub const edited = tasks.Notify.new()
@@ -99,6 +100,11 @@ fn commit(folder: Path, take book: Book) {
   // Nothing but this book is written.
   claim before io.save_private(_, contents) { json.spells(contents, old book) }
   claim never uses files except [files.read, io.save_private]
+
+  // The folder is checked first, so that another daemon's book isn't overwritten.
+  claim before io.save_private(path, _) {
+    last Home.require_own(checked) returned _ and path == file_in(checked.folder)
+  }
 
   // Even if the save fails, the daemon never turns to a book that the file doesn't hold.
   claim before Latest.replace(adopted) {

@@ -8,6 +8,7 @@ import system
 import tasks
 import zone { Zone }
 import ./book { Book }
+import ./home { Home }
 import ./hours { Instant }
 import ./menu { Name }
 import ./progress { Progress }
@@ -31,6 +32,13 @@ pub fn run(command: RegisterCommand, local: Zone) {
   // The whole menu is sent until the command has accepted it, and never again.
   claim before RegisterCommand.send(_, sent) {
     sent.is_whole_menu == (RegisterCommand.send never returned _)
+  }
+
+  // The folder is checked before each update, so that another daemon's updates aren't undone.
+  claim before RegisterCommand.send(_, _) {
+    last Home.require_own returned _
+      and after RegisterCommand.send returned _ { Home.require_own called }
+      and after RegisterCommand.send failed _ { Home.require_own called }
   }
 
   retries =
