@@ -35,4 +35,5 @@ SPEC.md is silent on these. Each says what the program does today.
 - If the clock is set or the machine wakes from sleep, the daemon notices within 5 seconds. It reads the time zone only when it starts.
 - A request may be up to 16 MiB. A client has 10 seconds to send it and 10 to read the reply, and 64 are served at once.
 - After a save fails, the edit takes effect only if book.json is found to hold it. Otherwise the daemon keeps the book that it had, even if the file has gone.
+- A daemon carries on while its folder is missing, but can't save. Once another socket has taken the place of its own, as when the folder is restored from a copy or a second daemon starts in a new one, it saves nothing more, and exits with 3 in place of its next update. A run of the register command that has begun still finishes.
 - If book.json is damaged, or its changes' ids don't rise, the daemon won't start, and leaves the file alone.

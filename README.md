@@ -60,7 +60,7 @@ Once the registers have that, it should exit with 0. It should ignore a line tha
 If the command fails, or runs for longer than `serve --timeout` (30s), it's tried again within 30 seconds, with the values of that moment. Any process that it leaves behind is killed, and that run counts as failed.
 
 ## The socket
-The daemon's folder holds `socket`, `lock` and `book.json`, and nobody else should be able to write in it. The daemon's user and group may use the socket. Only head office's user may publish, which is the daemon's own unless you pass `serve --head-office-user UID`.
+The daemon's folder holds `socket`, `lock` and `book.json`, and nobody else should be able to write in it. Stop the daemon before you move the folder or restore it from a backup. The daemon's user and group may use the socket. Only head office's user may publish, which is the daemon's own unless you pass `serve --head-office-user UID`.
 
 Other programs can send a line of JSON on each connection, and get back a line with `done`, `refused` or `failed`. src/protocol.stet has all the requests.
 

@@ -9,6 +9,7 @@ import system
 import tasks
 import unix
 import zone
+import ./home { Home }
 import ./progress { Progress, Tracker }
 import ./protocol
 import ./server { Server }
@@ -23,7 +24,7 @@ pub fn run(folder: Path, command: RegisterCommand, head_office_user: Int?) {
     last store.load(folder) returned loaded and identical(held, loaded)
   }
 
-  claim before Server.serve(serving, _) { serving.folder == folder }
+  claim before Server.serve(serving, _) { serving.home.folder == folder }
 
   // Head office is the user that was named, or else the daemon's own.
   claim before Server.serve(serving, _) {
@@ -45,11 +46,21 @@ pub fn run(folder: Path, command: RegisterCommand, head_office_user: Int?) {
   book = store.load(folder)
   listener = net.listen_at(protocol.socket_in(folder))
   file_details.chmod(protocol.socket_in(folder), 0o660)
-  server = Server { folder, head_office_user: head_office_user else Process.user(), local }
+  home = Home.new(folder)
+  server = Server { home, head_office_user: head_office_user else Process.user(), local }
 
   with Latest = Held.new(book), Writing = semaphore.Semaphore.new(1), Progress = Tracker.new() {
     _ = sockets.until_signal([:term, :int, :hup], shutdown_grace, () => {
-      tasks.cancel_when(() => server.serve(listener), () => updater.run(command, local))
+      // The last side starts first, so `status` is right from the first request.
+      (_, failure) = tasks.race(
+        () => server.serve(listener),
+        () => {
+          updater.run(home, command, local) catch e { return some(e) }
+          none
+        },
+      )
+
+      if failure is some(e) { fail e }
     })
   }
 }

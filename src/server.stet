@@ -7,6 +7,7 @@ import system
 import tasks
 import zone { Zone }
 import ./book { Book }
+import ./home { Home }
 import ./hours { Instant }
 import ./progress { Progress }
 import ./protocol { Cancellation, Draft, Publication, Reply, Request }
@@ -19,7 +20,7 @@ import ./wording
 const max_clients = 64
 const client_timeout = 10s
 
-pub data Server { folder: Path, head_office_user: Int, local: Zone }
+pub data Server { home: Home, head_office_user: Int, local: Zone }
 
 pub fn Server.serve(self, listener: net.Conn) {
   claim never uses files except [store.commit]
@@ -68,7 +69,7 @@ fn Server.reply_to(self, line: [u8], is_head_office: Bool) -> Reply {
 
 spec fn Server.has_published(self, publication: Publication) -> Bool {
   any Book.publish(book, _) returned _ {
-    identical(book.menu, publication.menu) and store.was_committed(@folder, book)
+    identical(book.menu, publication.menu) and store.was_committed(@home.folder, book)
   }
 }
 
@@ -77,13 +78,14 @@ spec fn Server.has_added(self, draft: Draft) -> Bool {
     (change.scope, change.effect, change.author) == (draft.scope, draft.effect, draft.author)
       and (last schedule.Schedule.read(draft.when) returned hours and hours == change.hours)
       and book.changes.has(change)
-      and store.was_committed(@folder, book)
+      and store.was_committed(@home.folder, book)
   }
 }
 
 spec fn Server.has_canceled(self, cancellation: Cancellation) -> Bool {
   any Book.cancel(book, _, _) returned _ {
-    book.changes.all(change => change.id != cancellation.id) and store.was_committed(@folder, book)
+    book.changes.all(change => change.id != cancellation.id)
+      and store.was_committed(@home.folder, book)
   }
 }
 
@@ -187,7 +189,7 @@ fn Server.cancel(self, cancellation: Cancellation) -> Text {
 
 // The log is the only record of a change once it's over.
 fn Server.update(self, change: fn(edit Book) -> Text fails Refusal) -> Text {
-  summary = store.update(@folder, change)
+  summary = store.update(@home, change)
   for line in summary.lines() { Log.line(system.unquoted_line(line)) }
   summary
 }

@@ -69,7 +69,7 @@ pub fn load(folder: Path) -> Book {
 }
 
 // Edits the book, and saves it before anyone sees the edit. If `change` fails, nothing changes.
-pub fn update(folder: Path, change: fn(edit Book) -> Text fails Refusal) -> Text {
+pub fn update(home: Home, change: fn(edit Book) -> Text fails Refusal) -> Text {
   // The edit starts from the daemon's book, and only its outcome is committed.
   claim before edit_copy(start, _) {
     last Latest.book returned current and identical(start, current)
@@ -80,12 +80,14 @@ pub fn update(folder: Path, change: fn(edit Book) -> Text fails Refusal) -> Text
   }
 
   claim if succeeds {
-    last edit_copy returned (book, summary) and result == summary and was_committed(folder, book)
+    last edit_copy returned (book, summary)
+      and result == summary
+      and was_committed(home.folder, book)
   }
 
   semaphore.with_permit(Writing, () => {
     (book, summary) = edit_copy(Latest.book(), change)
-    commit(folder, book)
+    commit(home, book)
     summary
   })
 }
@@ -96,7 +98,7 @@ fn edit_copy(start: Book, change: fn(edit Book) -> Text fails Refusal) -> (Book,
   (book, summary)
 }
 
-fn commit(folder: Path, take book: Book) {
+fn commit(home: Home, take book: Book) {
   // Nothing but this book is written.
   claim before io.save_private(_, contents) { json.spells(contents, old book) }
   claim never uses files except [files.read, io.save_private]
@@ -108,13 +110,15 @@ fn commit(folder: Path, take book: Book) {
 
   // Even if the save fails, the daemon never turns to a book that the file doesn't hold.
   claim before Latest.replace(adopted) {
-    identical(adopted, old book) and (was_saved(folder, old book) or was_read(folder, old book))
+    identical(adopted, old book)
+      and (was_saved(home.folder, old book) or was_read(home.folder, old book))
   }
 
   encoded = json.encode(book)
-  io.save_private(file_in(folder), encoded) catch e {
+  home.require_own()
+  io.save_private(file_in(home.folder), encoded) catch e {
     // A save can fail after it has replaced the file, and a restart would then find the edit.
-    found = io.read(file_in(folder)) catch _ { fail e }
+    found = io.read(file_in(home.folder)) catch _ { fail e }
     if found == encoded.bytes { Latest.replace(Frozen.of(book)) }
     fail e
   }

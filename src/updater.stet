@@ -26,9 +26,10 @@ pub data RegisterCommand { program: cli.Setting, timeout: Duration }
 
 type Updater { command: RegisterCommand, local: Zone, registers: Registers, retries: Backoff }
 
-// Runs until it's canceled. There's no queue of updates: each round, including a retry, starts from
-// the book and the clock, so whatever began and ended in the meantime is never sent.
-pub fn run(command: RegisterCommand, local: Zone) {
+// Runs until it's canceled, or fails once the folder is no longer this daemon's. There's no queue
+// of updates: each round, including a retry, starts from the book and the clock, so whatever began
+// and ended in the meantime is never sent.
+pub fn run(home: Home, command: RegisterCommand, local: Zone) {
   // The whole menu is sent until the command has accepted it, and never again.
   claim before RegisterCommand.send(_, sent) {
     sent.is_whole_menu == (RegisterCommand.send never returned _)
@@ -46,6 +47,8 @@ pub fn run(command: RegisterCommand, local: Zone) {
   var updater = Updater { command, local, registers: Registers.unknown(), retries }
   while not tasks.is_canceled() {
     invariant updater.registers.are_unknown() == (RegisterCommand.send never returned _)
+
+    home.require_own()
 
     // The watch begins before the book is read, so that an edit during the round isn't missed.
     store.edited.watch(watch => updater.round(watch))
