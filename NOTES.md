@@ -2,11 +2,14 @@
 
 ## Open questions
 SPEC.md is silent on these. Each says what the program does today.
-- **Which of two overlapping changes wins?** The narrower scope, and then the newer change. Discounts don't add up. So an item's own price beats a category's discount even if it's higher, and an item's `available` beats a later `sold-out --all`. The author of the losing change is told.
-- **What if a discount would go below the minimum?** The price is held at the minimum, so customers get less than the advertised discount. The author is told.
+- **Which of two overlapping changes wins?** The narrower scope, and then the newer change. Discounts don't add up. So an item's own price beats a category's discount even if it's higher, and an item's `available` beats a later `sold-out --all`. Nor does the deeper discount win: 5% off soup replaces 20% off lunch, and soup's price goes up. An author is told if their new change loses, but nobody is told when it beats an older one.
+- **What if a discount would go below the minimum?** The price is held at the minimum, so customers get less than the advertised discount. The author is told if that's so when the change is added, but not if head office's prices change later.
 - **May a branch sell what head office has withdrawn?** No, since that may be a recall.
 - **Is "only the present menu" after downtime all of it, or the differences?** All of it, once, since the registers may have lost power too.
 - **Who may do what?** One Unix user is head office. Anyone who can open the socket may add or cancel any change, and the author's name is taken on trust.
+- **Should a boundary or an edit interrupt the register command?** It doesn't, since frequent edits could then keep any run from finishing. So with a slow command, an offer can reach the registers after it has ended, and stay until the next run finishes. Head office's new bounds and withdrawals wait in the same way.
+- **Should a strict umask keep the daemon's group out?** It does. Under umask 077 the folder that the daemon makes is private, so staff and a separate head office user can't connect until its mode is changed.
+- **Should a large explanation be limited?** It isn't, and updates wait while it's written. Explaining all of 150,000 items under ten menu-wide changes takes about 2 seconds and 700 MB, and grows with each such change.
 
 ## Rules that must always hold
 1. No price on the registers is below head office's minimum or above its maximum, even by a cent.

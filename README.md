@@ -60,7 +60,7 @@ Once the registers have that, it should exit with 0. It should ignore a line tha
 If the command fails, or runs for longer than `serve --timeout` (30s), it's tried again within 30 seconds, with the values of that moment. Any process that it leaves behind is killed, and that run counts as failed.
 
 ## The socket
-The daemon's folder holds `socket`, `lock` and `book.json`, and nobody else should be able to write in it. Stop the daemon before you move the folder or restore it from a backup. The daemon's user and group may use the socket. Only head office's user may publish, which is the daemon's own unless you pass `serve --head-office-user UID`.
+The daemon's folder holds `socket`, `lock` and `book.json`, and nobody else should be able to write in it. Stop the daemon before you move the folder or restore it from a backup. The daemon's user and group may use the socket, if they can enter the folder. The daemon makes a missing folder with mode 750, less its umask. Only head office's user may publish, which is the daemon's own unless you pass `serve --head-office-user UID`.
 
 Other programs can send a line of JSON on each connection, and get back a line with `done`, `refused` or `failed`. src/protocol.stet has all the requests.
 
@@ -69,7 +69,7 @@ Other programs can send a line of JSON on each connection, and get back a line w
 ## What's proved, and where each proof stops
 The numbers are those of the rules in NOTES.md.
 
-1. **Bounds.** Every price that's handed to the register command is within the bounds of the menu that it was worked out from. A discount is right to the cent and never raises a price.
+1. **Bounds.** Every price that's handed to the register command is within the bounds of the menu that it was worked out from. A discount is taken off head office's price, right to the cent, and is then held within the bounds. It never goes above that price, though it can replace a deeper discount.
 
    *Only tested:* reading the CSV and the command line.
 2. **Where a value comes from.** An item's price and its availability each come from the highest-ranking change in force that's for that item, its category or the whole menu, or from head office if there's none. A new change has the scope, effect and author that were asked for, and the hours that were read from the request, and no other appears with it. Once its hours are read, the book refuses it only if it covers no item, names a price outside the bounds, or has no time left.
@@ -78,7 +78,7 @@ The numbers are those of the rules in NOTES.md.
 3. **Hours.** A change has no effect outside its hours. Each update is worked out from a fresh look at the book and the clock. The daemon then asks for no sleep that would pass the start or end of a change, even when summer time begins or ends, and none of over 5 seconds.
 
    *Only tested:* which weekday and time of day a moment is, that a sleep ends on time, and that an edit ends it early. A boundary that passes while the register command is running waits for that run to end.
-4. **The registers.** Once there's a menu, an update succeeds only if the command exited with 0, or there was nothing to send. Whatever the daemon's record said that the registers might be showing, they then show exactly the present menu. After a failure, the record allows for any part having been applied. The whole menu is sent until it's first accepted, and after that, nothing that the registers are known to have. This assumes that the command does as it's told, and that nothing else changes the registers.
+4. **The registers.** Once there's a menu, an update succeeds only if the command exited with 0, or there was nothing to send. Whatever the daemon's record said that the registers might be showing, they then show exactly the present menu. After a failure, the record allows for any part having been applied. The whole menu is sent until it's first accepted, and after that, nothing that the registers are known to have. This assumes that the command does as it's told, and that nothing else changes the registers, such as a daemon in another folder.
 
    *Only tested:* that the daemon keeps trying, within 30 seconds, that its record is left alone between updates, and `status`.
 5. **Confirmed edits.** A publish, an add or a cancel is confirmed only after a book that has it was saved to book.json, and the daemon has turned to that same book. No edit drops a change that hasn't ended, except the one that it cancels. A daemon that reads those bytes at its start goes by that book. A book's ids all differ, and no edit frees one for reuse.
@@ -91,10 +91,12 @@ The numbers are those of the rules in NOTES.md.
 
    *Only tested:* the modes of the socket and book.json, and that another user can still add and cancel changes. Those tests run as one user, and name a different one as head office.
 
+Before each save and each update, the daemon is proved to check that its folder is still its own. That the check spots a replaced folder is only tested.
+
 The proofs don't rule out a panic. The socket's limits, decoding requests and printing replies are only tested too.
 
 ## What's checked at run time
 Head office's prices are checked against their own bounds, as they arrive and when they're loaded. The changes' ids are checked when they're loaded.
 
 ## The tests
-The whole daemon's updates, previews and explanations are compared with a plain model's. That runs in five time zones, two of which change their clocks, while head office reprices, drops, adds and moves items. Other tests have several clients act at once, and simulate crashes, power cuts and disk faults during each kind of edit. The scripts in test/ use a real socket, processes and signals, and a menu of 150,000 items.
+The whole daemon's updates, previews and explanations are compared with a plain model's. That runs in five time zones, two of which change their clocks, while head office reprices, drops, adds and moves items. `--from` and `--until` are compared with another model around nine real changes of the clocks. Other tests have several clients act at once, and simulate crashes, power cuts and disk faults during each kind of edit. The scripts in test/ use a real socket, processes and signals, a folder that's replaced while in use, and a menu of 150,000 items.
