@@ -1,15 +1,7 @@
 # Notes
 
 ## Open questions
-SPEC.md is silent on these. Each says what the program does today.
-- **Which of two overlapping changes wins?** The narrower scope, and then the newer change. Discounts don't add up. So an item's own price beats a category's discount even if it's higher, and an item's `available` beats a later `sold-out --all`. Nor does the deeper discount win: 5% off soup replaces 20% off lunch, and soup's price goes up. An author is told if their new change loses, but nobody is told when it beats an older one.
-- **What if a discount would go below the minimum?** The price is held at the minimum, so customers get less than the advertised discount. The author is told if that's so when the change is added, but not if head office's prices change later.
-- **May a branch sell what head office has withdrawn?** No, since that may be a recall.
-- **Is "only the present menu" after downtime all of it, or the differences?** All of it, once, since the registers may have lost power too.
-- **Who may do what?** One Unix user is head office. Anyone who can open the socket may add or cancel any change, and the author's name is taken on trust.
-- **Should a boundary or an edit interrupt the register command?** It doesn't, since frequent edits could then keep any run from finishing. So with a slow command, an offer can reach the registers after it has ended, and stay until the next run finishes. Head office's new bounds and withdrawals wait in the same way.
-- **Should a strict umask keep the daemon's group out?** It does. Under umask 077 the folder that the daemon makes is private, so staff and a separate head office user can't connect until its mode is changed.
-- **Should a large explanation be limited?** It isn't, and updates wait while it's written. Explaining all of 150,000 items under ten menu-wide changes takes about 2 seconds and 700 MB, and grows with each such change.
+None.
 
 ## Rules that must always hold
 1. No price on the registers is below head office's minimum or above its maximum, even by a cent.
@@ -19,8 +11,21 @@ SPEC.md is silent on these. Each says what the program does today.
 5. A change that the daemon has confirmed survives a crash or a power cut.
 6. A preview and an explanation give the same price that the registers get at that moment.
 7. Only head office changes its prices and bounds, and a branch never sells what head office has withdrawn.
+8. No option on a command line is silently replaced by another.
+9. While the daemon runs, every edit that takes effect is described in the log, and no other is.
+10. A newer version opens an existing book.json, and gives the same prices and availability for the same accepted changes.
 
 ## Other rules
+- Of two overlapping changes, the narrower wins, and then the newer. Discounts don't add up, and the deeper one has no advantage. So 5% off soup replaces 20% off lunch, and an item's `available` beats a later `sold-out --all`.
+- The reply to a new change ends with a line for each change that it outranks, in order of id. That's one that hasn't ended, decides the same thing and shares an item on the menu with it, even if their hours never overlap.
+- A discount that would go below the minimum is held there. The author is told if that's so when the change is added, but not if head office's prices change later.
+- A branch's `available` doesn't bring back what head office has withdrawn, since that may be a recall.
+- One Unix user is head office. Anyone who can open the socket may add or cancel any change, and the author's name is taken on trust.
+- The reply to `publish` names each item that it drops, in the old menu's order.
+- After downtime, the whole of the present menu is sent once, since the registers may have lost power too.
+- Neither a boundary nor an edit interrupts the register command, since frequent edits could then keep any run from finishing. So with a slow command, an offer can reach the registers after it has ended, and stay until the next run finishes. Head office's new bounds and withdrawals wait in the same way.
+- The umask is respected. Under umask 077 the folder that the daemon makes is private, so staff and a separate head office user can't connect until its mode is changed.
+- An explanation has no limit, and updates wait while it's written. Explaining all of 150,000 items under ten menu-wide changes takes about 2 seconds and 700 MB, and grows with each such change.
 - A percentage discount rounds the price down to the cent.
 - A discount of 0 exempts an item from a wider discount.
 - A confirmed change's id is never used again.
