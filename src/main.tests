@@ -213,3 +213,34 @@ test "the folder comes from --dir before MENU_DIR" {
     expect run_command("status").exit_code == 3
   })
 }
+
+test "an option that's given twice is a wrong command line, and changes nothing" {
+  on_machine(() => {
+    _ = open_branch()
+    saved = read_file("branch/book.json")
+    for (option, command) in [
+      ("--item", "sold-out --item tea --item soup --until 1h --by bo"),
+      ("--days", "discount 10% --all --days mon --days fri --by bo"),
+      ("--hours", "discount 10% --all --hours 11:00-12:00 --hours 17:00-18:00 --by bo"),
+      ("--category", "available --category lunch --until 1h --by bo --category=drinks"),
+      ("--all", "sold-out --all --all --until 1h --by bo"),
+      ("--from", "price 6 --item soup --from 1h --from 2h --until 1h --by bo"),
+      ("--until", "price 6 --item soup --until 1h --until 2h --by bo"),
+      ("--by", "publish menu.csv --by hq --by bo"),
+      ("--by", "cancel 1 --by ann --by bo"),
+      ("--at", "preview --at 1h --at 1h"),
+      ("--at", "explain --at 1h soup --at 2h"),
+      ("--dir", "changes --dir other --dir branch"),
+      ("--dir", "--dir other status --dir branch"),
+      ("--run", "serve --run other --run till"),
+      ("--timeout", "serve --run till --timeout 1s --timeout 2s"),
+      ("--head-office-user", "serve --run till --head-office-user 1 --head-office-user 2"),
+    ] {
+      result = run_command(command)
+      expect result.exit_code == 2 and result.stdout == ""
+      expect result.stderr.contains("{option} was given twice")
+    }
+
+    expect ask("changes") == "no changes" and read_file("branch/book.json") == saved
+  })
+}
