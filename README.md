@@ -41,7 +41,7 @@ kill $!
 | `preview`, `explain [ITEM]` | Prints the menu, or the reasons for it, for now or `--at TIME` |
 | `status` | Says whether the registers are up to date |
 
-Every command takes the daemon's folder from `--dir` or MENU_DIR, and those that change something need `--by NAME`. The exit code is 1 for a refusal, 2 for a wrong command line, and 3 for any other failure.
+Every command takes the daemon's folder from `--dir` or MENU_DIR, and those that change something need `--by NAME`. The exit code is 1 for a refusal, 2 for a wrong command line, such as one that gives an option twice, and 3 for any other failure.
 
 A change has a scope and hours:
 - **Its scope** is `--item NAME`, `--category NAME` or `--all`.

@@ -149,7 +149,13 @@ fn report(exit_code: u8, message: Str) -> u8 {
 }
 
 fn main() -> u8 {
-  options = cli.read<Options>("menu") catch e { return cli.report(e) }
+  options = cli.read<Options>("menu", reject_repeats: true) catch e { return cli.report(e) }
+
+  // `reject_repeats` leaves flags out. In a List<Bool>, --help would say that one can be repeated.
+  if Env.args().count(argument => argument == "--all") > 1 {
+    return cli.report(cli.invalid("menu", "--all was given twice"))
+  }
+
   folder = options.dir?.path()
     else settings.path("MENU_DIR")
     else return report(2, "name the daemon's folder with --dir or MENU_DIR")

@@ -64,6 +64,7 @@ def check_bad_clients():
             b"",
             b"\xff{",
             {"do": "dance"},
+            b'{"do":"preview","at":"1h","at":"2h"}',
             {**draft, "author": " "},
             {**draft, "effect": {"percent_off": 101}},
             {**draft, "when": {"until": "1h", "huors": "11:00-14:00"}},
