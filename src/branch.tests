@@ -1,6 +1,7 @@
 // A simulated branch, for the tests that run the real main as the daemon and as its clients.
 import io
 import tasks
+import time
 import server/scenarios { CommandResult, HostProcess, run_command, start_command, wait }
 import ./main
 
@@ -45,6 +46,14 @@ pub fn expect_refusal(arguments: Str, reason: Str) {
 pub fn open_branch() -> HostProcess {
   process = start_daemon()
   _ = ask("publish menu.csv --by hq")
+  process
+}
+
+// Opens the branch, and then sets its clock to `now`, which is in RFC 3339.
+pub fn open_branch_at(now: Str) -> HostProcess {
+  process = open_branch()
+  wait(1s)
+  scenarios.move_clock((time.parse(now) else panic("that's a time")) - Clock.now())
   process
 }
 

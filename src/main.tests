@@ -2,9 +2,13 @@
 import server/scenarios {
   CommandResult, HostProcess, read_file, run_command, start_command, wait, write_file,
 }
-import ./branch { FakeTills, Tills, ask, expect_refusal, on_machine, open_branch, start_daemon }
+import ./branch {
+  FakeTills, Tills, ask, expect_refusal, on_machine, open_branch, open_branch_at, start_daemon,
+}
 
 with scenarios, Tills = FakeTills.new()
+
+const thursday_night = "2027-01-07T21:22:11Z"
 
 test "head office's menu is saved, and the daemon stops at SIGTERM" {
   on_machine(() => {
@@ -242,5 +246,51 @@ test "an option that's given twice is a wrong command line, and changes nothing"
     }
 
     expect ask("changes") == "no changes" and read_file("branch/book.json") == saved
+  })
+}
+
+test "a change from the present minute begins at once" {
+  on_machine(() => {
+    _ = open_branch_at(thursday_night)
+    expect ask("discount 10% --item soup --from 21:22 --until 2h --by bo")
+      == "added #1 10% off soup, from Thu 2027-01-07 21:22 UTC until Thu 2027-01-07 23:22 UTC, by bo"
+    wait(1s)
+    expect Tills.updates().last()
+      == `{"whole_menu":false,"set":{"soup":{"price":5.85,"available":true}},"remove":[]}`
+  })
+}
+
+test "in a repeated hour, the present minute is the one that's running" {
+  on_machine("EST5EDT,M3.2.0,M11.1.0", () => {
+    _ = open_branch_at("2027-11-07T06:30:20Z")
+    _ = ask("sold-out --item soup --from 01:30 --until {each("10m", "01:40")} --by bo")
+    expect ask("changes")
+      == "in force  #1 soup sold out, from Sun 2027-11-07 01:30 EST until Sun 2027-11-07 01:40 EST, by bo"
+    expect ask("preview --at 2027-11-07T01:30") == ask("preview")
+  })
+}
+
+test "a preview or an explanation at the present minute is for now" {
+  on_machine(() => {
+    _ = open_branch_at(thursday_night)
+    for command in ["preview", "explain"] {
+      expect ask("{command} --at 21:22") == ask(command)
+      expect ask("{command} --at 2027-01-07T21:22") == ask(command)
+    }
+  })
+}
+
+test "the minute before, a time with seconds and an end aren't taken for the present minute" {
+  on_machine(() => {
+    _ = open_branch_at(thursday_night)
+    expect ask("discount 10% --item soup --from 21:21 --until 2h --by bo")
+      == "added #1 10% off soup, from Fri 2027-01-08 21:21 UTC until Fri 2027-01-08 23:21 UTC, by bo"
+    expect ask("sold-out --item tea --until 21:22 --by bo")
+      == "added #2 tea sold out, until Fri 2027-01-08 21:22 UTC, by bo"
+    expect ask("sold-out --item soup --from 21:22:00 --until 2h --by bo")
+      == "added #3 soup sold out, from Fri 2027-01-08 21:22 UTC until Fri 2027-01-08 23:22 UTC, by bo"
+    expect ask("preview --at 21:22:00").starts_with("at Fri 2027-01-08 21:22 UTC")
+    expect_refusal("preview --at 2027-01-07T21:21", "that time has passed")
+    expect_refusal("preview --at 2027-01-07T21:22:00", "that time has passed")
   })
 }
