@@ -174,3 +174,39 @@ test "a change begins and ends when someone who watched the clocks would begin a
     }
   }
 }
+
+test "a time that's read off the clocks means now while they show it, and no other time does" {
+  change = each(ClockChange.all)
+  local = tzdata.load(change.zone) else panic("that's a zone")
+  jump = local.next_change(at("{change.day}T00:00:00Z")) else panic("the clocks change")
+  ticks = ticks_around(jump, local)
+  since_tick = each(0s, 20s, 1m - 1us, 1m)
+  now = jump + 15m * each(-40, -4, -2, -1, 0, 1, 2, 4, 40) + since_tick
+  present = ticks.find_last_where(tick => tick.moment <= now) else panic("that's a tick")
+  shown = ticks[present].quarter
+
+  for named in [-96, -4, -1, 0, 1, 4, 96].map(step => shown + step) {
+    (time_of_day, dated) = (time_text(named), dated_text(named))
+    next = ticks[next_tick(ticks, present, named)].moment
+    first = ticks.first_where(tick => tick.quarter == named)?.moment else panic("that's a tick")
+    is_on_dial = since_tick < 1m and (named - shown) % 96 == 0
+
+    start = if is_on_dial { ticks[present].moment } else { next }
+    expect Schedule { from: time_of_day, until: "2h" }.read(now, local)
+      == Hours { starts: start, ends: start + 2h, weekly: none }
+    expect Schedule { from: time_of_day, days: "mon" }.read(now, local).starts == start
+    expect read_moment(time_of_day, now, local) == if is_on_dial { now } else { next }
+    for text in [dated, dated.replace("T", " ")] {
+      expect read_moment(text, now, local)
+        == if is_on_dial and named == shown { now } else { first }
+    }
+
+    expect Schedule { from: dated, until: "2h" }.read(now, local).starts == first
+    expect Schedule { until: dated }.read(now, local).ends == first
+    expect Schedule { until: time_of_day }.read(now, local).ends == next
+    if since_tick < 1m {
+      expect Schedule { from: time_text(shown), until: time_of_day }.read(now, local)
+        == Hours { starts: ticks[present].moment, ends: next, weekly: none }
+    }
+  }
+}
