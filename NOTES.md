@@ -33,7 +33,8 @@ None.
 - Hours include their start and not their end.
 - A window that passes midnight belongs to the day on which it opens. Equal times make a window of 24 hours.
 - `--hours` goes by what the clocks show, so it applies twice in an hour that's repeated, and not at all in one that's skipped.
-- For `--from`, `--until` and `--at`, a time that's skipped means the moment of the jump, and a dated time that's repeated means the first. So a change from 02:00 until 03:00 is refused on a night that skips that hour.
+- For `--from`, a time of day without seconds that names the present minute means that minute's start, and `--until` counts from there. For `--at` it means now, with or without today's date. Both hold in either showing of a repeated hour.
+- Otherwise, for `--from`, `--until` and `--at`, a time that's skipped means the moment of the jump, and a dated time that's repeated means the first. So a change from 02:00 until 03:00 is refused on a night that skips that hour.
 - If `--from` and `--until` are both times of day, and the clocks now show a time between them, the change begins at once. Otherwise it waits for `--from`.
 - A change is refused if it could never apply, or names an item or a category that isn't on the menu.
 - A change stays when head office drops its item, and applies again if the item returns. A change for a category or the whole menu covers items that are added later.

@@ -41,6 +41,7 @@ fn Schedule.parse(self, now: Moment, local: Zone) -> Hours {
 
   // "From 11:30 until 14:00" still means today when it's said at 11:35.
   if @from is some(from)
+      and from != present.minute_text()
       and TimeOfDay.parse(from) is some(opens)
       and @until is some(until)
       and TimeOfDay.parse(until) is some(closes)
@@ -50,7 +51,7 @@ fn Schedule.parse(self, now: Moment, local: Zone) -> Hours {
     return Hours { starts: start.moment, ends: next_showing(closes, present, local).moment, weekly }
   }
 
-  start: Showing? = if @from is some(from) { read_showing(from, present, local) } else { none }
+  start: Showing? = if @from is some(from) { read_start(from, present, local) } else { none }
   starts = start?.moment
   until = @until else return Hours { starts, ends: none, weekly }
   Hours { starts, ends: read_showing(until, start else present, local).moment, weekly }
@@ -73,8 +74,23 @@ fn Showing.is_after(self, other: Showing) -> Bool {
   (@moment, @wall.date, @wall.time) > (other.moment, other.wall.date, other.wall.time)
 }
 
+// Someone who reads the clocks leaves out the seconds, and doesn't mean tomorrow.
+fn Showing.minute_text(self) -> Text {
+  "{@wall.time.hour.zero_pad(2)}:{@wall.time.minute.zero_pad(2)}"
+}
+
+// Reads `--at`, for which the present minute means now, with or without its date.
 pub fn read_moment(text: Str, now: Moment, local: Zone) -> Moment {
-  read_showing(text, Showing.of(now, local), local).moment
+  present = Showing.of(now, local)
+  (today, minute) = (present.wall.date, present.minute_text())
+  if text == minute or text == "{today}T{minute}" or text == "{today} {minute}" { return now }
+  read_showing(text, present, local).moment
+}
+
+// Reads `--from`, for which the present minute means its start.
+fn read_start(text: Str, present: Showing, local: Zone) -> Showing {
+  if text != present.minute_text() { return read_showing(text, present, local) }
+  Showing.of(whole_second(present.moment) - 1s * present.wall.time.second, local)
 }
 
 // A time of day or a length of time is counted from `base`.
