@@ -48,7 +48,7 @@ A change has a scope and hours:
 - **Its hours** are `--until TIME`, or a weekly window of `--hours 11:30-14:00` and `--days mon-fri`, or both. `--from TIME` delays it. A window with no end repeats until it's canceled.
 - **A TIME** is `06:00` (the next one), `2027-03-01T06:00`, `90m` or RFC 3339, in the daemon's time zone. `--until` counts from `--from`. For `--from` and `--at`, the minute that the clocks now show means now, and not tomorrow.
 
-Price and availability are decided separately. For each, the narrowest scope that's in force wins, and then the newest change. The price is then held within head office's present `min` and `max`. NOTES.md has the finer rules.
+Price and availability are decided separately. For each, the narrowest scope that's in force wins, and then the newest change. The price is then held within head office's present `min` and `max`. The reply to a new change names the changes that beat it, and those that it overrides. NOTES.md has the finer rules.
 
 ## The register command
 It's run with no arguments, one run at a time, and reads one line of JSON:

@@ -36,6 +36,13 @@ fn explained(options: Str) -> List<Text> {
   })
 }
 
+fn overridden_in(reply: Str) -> List<Int> {
+  reply.lines().filter_map(line => {
+    change = try line.strip_prefix("  during its own hours, it overrides: #")
+    change.cut(' ').0.to_int()
+  })
+}
+
 // The model shares no code with the program. It counts in cents, and in hours since Monday began
 // in UTC.
 type Dish = pie | sandwich | soup | tea
@@ -232,6 +239,16 @@ fn Model.publish(edit self, edition: Edition, lineup: Lineup) {
   _ = ask("publish menu.csv --by hq")
 }
 
+// Returns the ids of the changes that a new one would be painted over, on any dish.
+fn Model.painted_over(self, offer: Offer, target: Target) -> List<Int> {
+  dishes = @lineup.dishes_in(target)
+  @entries
+    .filter(entry => not entry.is_over(@hour) and entry.offer.is_price == offer.is_price)
+    .filter(entry => Int(entry.target) <= Int(target))
+    .filter(entry => @lineup.dishes_in(entry.target).any(dish => dishes.has(dish)))
+    .map(entry => entry.id)
+}
+
 fn Model.add(edit self, offer: Offer, target: Target, timing: Timing) {
   when: Text = match timing {
     :once(delay, length) => "--from {@place.time_text(@hour + delay)} --until {length + 1}h"
@@ -244,6 +261,7 @@ fn Model.add(edit self, offer: Offer, target: Target, timing: Timing) {
   result = run_command("{offer.command} {target.option} {when} --by ann")
   expect result.exit_code == if is_allowed { 0 } else { 1 }
   if is_allowed {
+    expect overridden_in(result.stdout) == @painted_over(offer, target)
     @last_id += 1
     @entries.push(Entry { id: @last_id, offer, target, timing, made: @hour })
   }

@@ -116,7 +116,8 @@ test "each kind of change is confirmed in words, and outlasts a restart" {
       == "added #4 everything available, daily 22:00-24:00, by ann\n"
         + "  a narrower change wins during its own hours: #2 soup sold out, until Tue 2027-03-02 06:00 UTC, by bo"
     expect ask("discount 0.5 --item soup --days sun --by ann")
-      == "added #5 0.50 off soup, sun 00:00-24:00, by ann"
+      == "added #5 0.50 off soup, sun 00:00-24:00, by ann\n"
+        + "  during its own hours, it overrides: #1 12.5% off category lunch, mon,fri 11:30-14:00, by ann"
     expect process.stderr().contains("added #2 soup sold out")
 
     process.signal(:kill)
@@ -292,5 +293,47 @@ test "the minute before, a time with seconds and an end aren't taken for the pre
     expect ask("preview --at 21:22:00").starts_with("at Fri 2027-01-08 21:22 UTC")
     expect_refusal("preview --at 2027-01-07T21:21", "that time has passed")
     expect_refusal("preview --at 2027-01-07T21:22:00", "that time has passed")
+  })
+}
+
+test "the author and the log are told which changes a new one overrides" {
+  on_machine(() => {
+    process = open_branch_at(thursday_night)
+    for change in [
+      "discount 20% --category lunch",
+      "sold-out --item soup",
+      "price 2.50 --item tea",
+    ] {
+      expect ask("{change} --until 23:00 --by ann").lines().size == 1
+    }
+
+    reply = ask("discount 5% --item soup --until 22:00 --by bo")
+    expect reply == """
+      added #4 5% off soup, until Thu 2027-01-07 22:00 UTC, by bo
+        during its own hours, it overrides: #1 20% off category lunch, until Thu 2027-01-07 23:00 UTC, by ann
+      """
+    expect process.stderr().contains("{reply}\n")
+    expect ask("preview").contains("soup      6.17")
+  })
+}
+
+test "the overridden changes come last, by id, and leave out those that are over or off the menu" {
+  on_machine(() => {
+    _ = open_branch()
+    _ = ask("discount 1% --category lunch --days sat --by bo")
+    _ = ask("discount 0 --all --days sun --by bo")
+    _ = ask("price 8 --item sandwich --days sat --by bo")
+    _ = ask("price 3 --category drinks --days sat --by bo")
+    _ = ask("discount 2% --category lunch --until 1m --by bo")
+    write_file("menu.csv", branch.menu_csv.replace("drinks", "hot drinks"))
+    _ = ask("publish menu.csv --by hq")
+    wait(1m)
+    expect ask("discount 25% --category lunch --days mon --by ann") == """
+      added #6 25% off category lunch, mon 00:00-24:00, by ann
+        soup is held at head office's minimum of 5.00
+        a narrower change wins during its own hours: #3 sandwich at 8.00, sat 00:00-24:00, by bo
+        during its own hours, it overrides: #1 1% off category lunch, sat 00:00-24:00, by bo
+        during its own hours, it overrides: #2 0.00 off everything, sun 00:00-24:00, by bo
+      """
   })
 }

@@ -19,7 +19,7 @@ pub fn list_changes(book: Book, now: Instant, local: Zone) -> Text {
   if rows.is_empty() { "no changes" } else { unicode.format_table(rows, []).trim_end() }
 }
 
-// Returns a line for each way in which a new change may do less than its author expects.
+// Returns a line for each way in which a new change may do less or more than its author expects.
 pub fn caveats(book: Book, added: Change, local: Zone) -> List<Text> {
   covered = book.menu.filter((name, item) => added.scope.covers(name, item))
   var lines = List<Text>()
@@ -33,12 +33,19 @@ pub fn caveats(book: Book, added: Change, local: Zone) -> List<Text> {
     }
   }
 
-  for other in book.changes {
-    if other.outranks(added)
-        and covered.any(
-          (name, item) => resolve.competes(other, added.effect.aspect(), name, item)
-        ) {
-      lines.push("a narrower change wins during its own hours: {change_text(other, local)}")
+  // None of these has ended, since adding a change forgets those that have.
+  rivals = book.changes.filter(
+    other => covered.any((name, item) => resolve.competes(other, added.effect.aspect(), name, item))
+  )
+  for rival in rivals {
+    if rival.outranks(added) {
+      lines.push("a narrower change wins during its own hours: {change_text(rival, local)}")
+    }
+  }
+
+  for rival in rivals {
+    if added.outranks(rival) {
+      lines.push("during its own hours, it overrides: {change_text(rival, local)}")
     }
   }
 
