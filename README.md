@@ -32,7 +32,7 @@ kill $!
 | Command | What it does |
 |-|-|
 | `serve --run PROGRAM` | Runs the daemon until SIGTERM, SIGINT or SIGHUP, and logs to standard error |
-| `publish FILE` | Replaces head office's menu, at once. The branch's changes stay |
+| `publish FILE` | Replaces head office's menu, at once, and names each item that it drops. The branch's changes stay |
 | `discount 20%`, `discount 1.50` | Takes that off head office's price |
 | `price 5.95` | Charges that price, which has to be within the bounds |
 | `sold-out`, `available` | Stops selling, or makes an exception to a wider or older `sold-out` |
@@ -42,6 +42,8 @@ kill $!
 | `status` | Says whether the registers are up to date |
 
 Every command takes the daemon's folder from `--dir` or MENU_DIR, and those that change something need `--by NAME`. The exit code is 1 for a refusal, 2 for a wrong command line, such as one that gives an option twice, and 3 for any other failure.
+
+A CSV file that was cut off between rows can't be told from a shorter menu, so it's accepted, and the missing items leave the registers. Check the `dropped:` lines in the reply.
 
 A change has a scope and hours:
 - **Its scope** is `--item NAME`, `--category NAME` or `--all`.

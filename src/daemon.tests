@@ -228,6 +228,7 @@ fn Model.verdicts(self, dish: Dish, hour: Int, is_price: Bool, of_winner: Str) -
 }
 
 fn Model.publish(edit self, edition: Edition, lineup: Lineup) {
+  dropped = @lineup.dishes().filter(dish => not lineup.dishes().has(dish))
   (@edition, @lineup) = (edition, lineup)
   rows = lineup.dishes().map(dish => {
     category = if lineup.lunch.has(dish) { "lunch" } else { "drinks" }
@@ -236,7 +237,8 @@ fn Model.publish(edit self, edition: Edition, lineup: Lineup) {
   })
 
   write_file("menu.csv", "item,category,price,min,max,available\n{rows.join("")}")
-  _ = ask("publish menu.csv --by hq")
+  details = ask("publish menu.csv --by hq").lines()[1..].map(line => Text(line))
+  expect details == dropped.map(dish => "  dropped: {dish.name}")
 }
 
 // Returns the ids of the changes that a new one would be painted over, on any dish.

@@ -54,6 +54,30 @@ test "another user can add and cancel changes, but can't alter head office's men
   })
 }
 
+test "head office and the log are told which items a new menu drops, in the old menu's order" {
+  on_machine(() => {
+    process = open_branch()
+    [header, soup, _, tea] = branch.menu_csv.lines() else panic("the menu has three items")
+    write_file("soup.csv", "{header}\n{soup}\n")
+    reply = ask("publish soup.csv --by hq")
+    expect reply == """
+      hq published a menu of 1 item
+        dropped: sandwich
+        dropped: tea
+      """
+    expect process.stderr().contains("{reply}\n")
+    expect ask("publish soup.csv --by hq") == "hq published a menu of 1 item"
+    expect ask("publish menu.csv --by hq") == "hq published a menu of 3 items"
+
+    write_file("tea.csv", "{header}\n{tea}\n")
+    expect ask("publish tea.csv --by hq") == """
+      hq published a menu of 1 item
+        dropped: soup
+        dropped: sandwich
+      """
+  })
+}
+
 test "an empty menu is refused" {
   on_machine(() => {
     _ = start_daemon()

@@ -4,7 +4,7 @@ import zone { Zone }
 import ./book { Book }
 import ./changes { Aspect, Change }
 import ./hours { Instant }
-import ./menu { Item }
+import ./menu { Item, Menu }
 import ./refusal { refuse }
 import ./resolve { Listing }
 import ./wording { change_text, moment_text }
@@ -47,6 +47,16 @@ pub fn caveats(book: Book, added: Change, local: Zone) -> List<Text> {
     if added.outranks(rival) {
       lines.push("during its own hours, it overrides: {change_text(rival, local)}")
     }
+  }
+
+  lines
+}
+
+// A file that was cut off between rows looks like a shorter menu, so its author has to be told.
+pub fn dropped_items(menu: Menu, replacement: Menu) -> List<Text> {
+  var lines = List<Text>()
+  for name, _ in menu {
+    if not replacement.has(name) { lines.push("dropped: {name}") }
   }
 
   lines

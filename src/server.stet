@@ -161,8 +161,10 @@ fn Server.publish(self, publication: Publication) -> Text {
   claim if succeeds { @has_published(publication) }
 
   @update((edit book) => {
+    dropped = report.dropped_items(book.menu, publication.menu)
     book.publish(publication.menu)
-    "{publication.author} published a menu of {book.menu.size.with_noun("item", "items")}"
+    items = book.menu.size.with_noun("item", "items")
+    with_details("{publication.author} published a menu of {items}", dropped)
   })
 }
 
@@ -173,8 +175,8 @@ fn Server.add(self, draft: Draft) -> Text {
     now = Clock.now()
     hours = draft.when.read(now, @local)
     change = book.add(draft.scope, draft.effect, hours, draft.author, now)
-    caveats = report.caveats(book, change, @local).map(line => "\n  {line}")
-    "added {wording.change_text(change, @local)}{caveats.join("")}"
+    caveats = report.caveats(book, change, @local)
+    with_details("added {wording.change_text(change, @local)}", caveats)
   })
 }
 
@@ -185,6 +187,10 @@ fn Server.cancel(self, cancellation: Cancellation) -> Text {
     change = book.cancel(cancellation.id, Clock.now())
     "{cancellation.author} canceled {wording.change_text(change, @local)}"
   })
+}
+
+fn with_details(heading: Str, details: [Text]) -> Text {
+  heading + details.map(line => "\n  {line}").join("")
 }
 
 // The log is the only record of a change once it's over.

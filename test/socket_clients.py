@@ -94,6 +94,14 @@ def check_largest_menu():
     assert output_of("preview").count("\n") == ITEMS + 1
     assert output_of("explain").count("raised to the minimum") == ITEMS // 50
 
+    reply = output_of("price", "11", "--category", "group 7", "--until", "1h", "--by", "ann")
+    assert reply.count("it overrides: ") == 1
+
+    dropped = [f"  dropped: dish {n}\n" for n in range(1, ITEMS)]
+    assert publish(1).stdout == "hq published a menu of 1 item\n" + "".join(dropped)
+    with open("log") as file:
+        assert [line for line in file if line.startswith("  dropped: ")] == dropped
+
 
 with open("till", "w") as till:
     till.write("#!/bin/sh\ncat > update.new && mv update.new update\n")
