@@ -436,6 +436,38 @@ test "after a save fails, the daemon goes by what a restart would find" {
   })
 }
 
+test "after a save fails, the log describes the edit only if it took effect" {
+  (command, description) = each(
+    (
+      "sold-out --item soup --until 06:00 --by bo",
+      "added #1 soup sold out, until Fri 2027-01-08 06:00 UTC, by bo",
+    ),
+    ("cancel 1 --by bo", "bo canceled #1 tea at 3.00, until Fri 2027-01-08 06:00 UTC, by ann"),
+    ("publish menu.csv --by cy", "cy published a menu of 3 items\n  dropped: tea"),
+  )
+
+  // The file is replaced between a save's two syncs.
+  (good_syncs, is_replaced) = each((0, false), (1, true))
+  on_machine(() => {
+    process = branch.open_branch_at("2027-01-07T21:22:11Z")
+    if command.starts_with("cancel") { _ = ask("price 3 --item tea --until 06:00 --by ann") }
+    write_file("menu.csv", menu_csv.replace("tea", "coffee"))
+    wait(1s)
+    (unedited, log_size) = (registers_show(), process.stderr().size)
+
+    scenarios.main_host().edit_disk(disk => disk.syncs_before_failure = good_syncs)
+    result = run_command(command)
+    expect result.exit_code == 3 and result.stdout == ""
+    expect result.stderr.lines() is [failure] and failure.starts_with("menu: couldn't save: ")
+
+    wait(1s)
+    logged = process.stderr()[log_size..]
+    expect (registers_show() != unedited) == is_replaced
+    expect logged.count("couldn't save: ") == 1
+    expect if is_replaced { logged.count("{description}\n") == 1 } else { logged.lines().size == 1 }
+  })
+}
+
 test "a save that fails while book.json is missing doesn't make the daemon forget the book" {
   on_machine(() => {
     _ = open_branch()
