@@ -3,7 +3,6 @@ import json
 import net
 import sockets
 import streams
-import system
 import tasks
 import zone { Zone }
 import ./book { Book }
@@ -109,6 +108,16 @@ fn Server.answer(self, request: Request, is_head_office: Bool) -> Text {
     }
   }
 
+  // Whether or not the request succeeds, an edit is logged once if it takes effect, or else never.
+  claim store.log_edit.calls.size <= 1
+  claim after Latest.replace(_) returned _ { store.log_edit called }
+  claim before store.log_edit(logged) {
+    last store.edit_copy returned (book, summary)
+      and logged == summary
+      and last Latest.replace(adopted) returned _
+      and identical(adopted, book)
+  }
+
   // A preview or an explanation is of the daemon's book, at the time that was asked for.
   claim if succeeds and request is :preview(preview) {
     last Latest.book returned book
@@ -193,9 +202,8 @@ fn with_details(heading: Str, details: [Text]) -> Text {
   heading + details.map(line => "\n  {line}").join("")
 }
 
-// The log is the only record of a change once it's over.
 fn Server.update(self, change: fn(edit Book) -> Text fails Refusal) -> Text {
   summary = store.update(@home, change)
-  for line in summary.lines() { Log.line(system.unquoted_line(line)) }
+  store.log_edit(summary)
   summary
 }

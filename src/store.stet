@@ -3,6 +3,7 @@ import error
 import io
 import json
 import semaphore
+import system
 import tasks
 import ./book { Book }
 import ./home { Home }
@@ -124,4 +125,11 @@ fn commit(home: Home, take book: Book) {
   }
 
   Latest.replace(Frozen.of(book))
+}
+
+// The log is the only record of a change once it's over.
+pub fn log_edit(summary: Str) {
+  claim Log.line.calls.size == summary.lines().size
+
+  for line in summary.lines() { Log.line(system.unquoted_line(line)) }
 }
