@@ -43,6 +43,7 @@ None.
 - A preview assumes that head office's menu stays as it is.
 - If the clock is set or the machine wakes from sleep, the daemon notices within 5 seconds. It reads the time zone only when it starts.
 - A request may be up to 16 MiB. A client has 10 seconds to send it and 10 to read the reply, and 64 are served at once.
-- After a save fails, the edit takes effect only if book.json is found to hold it. Otherwise the daemon keeps the book that it had, even if the file has gone.
+- After a save fails, the edit takes effect only if book.json is found to hold it. It's then logged as usual, before the failure, and the client is told only of the failure. That includes publishing the menu that the file already held. Otherwise the daemon keeps the book that it had, even if the file has gone.
+- An edit that reached book.json but wasn't logged, because the daemon stopped or couldn't read the file back, takes effect at the next start with no line in the log, unless another save comes first.
 - A daemon carries on while its folder is missing, but can't save. Once another socket has taken the place of its own, as when the folder is restored from a copy or a second daemon starts in a new one, it saves nothing more, and exits with 3 in place of its next update. A run of the register command that has begun still finishes.
 - If book.json is damaged, or its changes' ids don't rise, the daemon won't start, and leaves the file alone.

@@ -354,19 +354,20 @@ test "a busy day agrees with the model, in each place and with each lineup" {
 
 test "clients that act at once each get their own change, and none is lost" {
   on_machine(() => {
-    _ = open_branch()
+    process = open_branch()
     write_file("menu.csv", menu_csv.replace("9.00", "10.00"))
     commands: List<Text> = [
       "sold-out --item soup --until 12:00 --by bo",
       "discount 1 --item sandwich --until 12:00 --by ann",
       "price 3 --item tea --until 12:00 --by cy",
-      "publish menu.csv --by hq",
+      "publish menu.csv --by di",
     ]
 
     replies = simulate(only: [], () => tasks.map(commands, command => ask(command)))
     expect replies[..3].map(reply => Text(reply.first_bytes(8))).sorted()
       == ["added #1", "added #2", "added #3"]
     wait(1m)
+    for reply in replies { expect process.stderr().count("{reply}\n") == 1 }
     expect registers_show()
       == ["sandwich 9.00 available", "soup 6.50 unavailable", "tea 3.00 available"]
   })
@@ -383,7 +384,12 @@ test "whatever fails, a confirmed change is kept, and the registers end up showi
       answer
     })
 
-    if process.exit_code() is not none { _ = start_daemon() }
+    if process.exit_code() is none {
+      expect previewed().has("soup 6.50 unavailable") == process.stderr().contains("added #2 soup")
+    } else {
+      _ = start_daemon()
+    }
+
     wait(2m)
     expect registers_show() == previewed()
 

@@ -18,6 +18,7 @@ claim never uses programs except [updater.Updater.update_registers]
 
 // There's one way to change the book, so the claims along it cover every edit.
 claim never uses store.Latest.replace except [store.commit]
+claim never uses store.log_edit except [store.commit]
 claim never uses store.commit except [store.update]
 claim never uses store.update except [server.Server.serve_client]
 

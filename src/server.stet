@@ -37,7 +37,7 @@ spec fn Server.is_serving_head_office(self) -> Bool {
 
 fn Server.serve_client(self, client: net.Conn) {
   // Whatever another user asks for, head office's menu stays as it was.
-  claim before store.commit(_, book) {
+  claim before store.commit(_, book, _) {
     @is_serving_head_office() or (last Latest.book returned was and identical(book.menu, was.menu))
   }
 
@@ -100,7 +100,7 @@ fn Server.answer(self, request: Request, is_head_office: Bool) -> Text {
   }
 
   // No request frees an id, or loses a change that hasn't ended and that it doesn't cancel.
-  claim before store.commit(_, book) {
+  claim before store.commit(_, book, _) {
     last Latest.book returned was and book.last_id >= was.last_id and every change in was.changes {
       book.changes.has(change)
         or (request is :cancel(cancellation) and cancellation.id == change.id)
@@ -169,7 +169,7 @@ fn Server.instant(self, at: Str?) -> Instant {
 fn Server.publish(self, publication: Publication) -> Text {
   claim if succeeds { @has_published(publication) }
 
-  @update((edit book) => {
+  store.update(@home, (edit book) => {
     dropped = report.dropped_items(book.menu, publication.menu)
     book.publish(publication.menu)
     items = book.menu.size.with_noun("item", "items")
@@ -180,7 +180,7 @@ fn Server.publish(self, publication: Publication) -> Text {
 fn Server.add(self, draft: Draft) -> Text {
   claim if succeeds { @has_added(draft) }
 
-  @update((edit book) => {
+  store.update(@home, (edit book) => {
     now = Clock.now()
     hours = draft.when.read(now, @local)
     change = book.add(draft.scope, draft.effect, hours, draft.author, now)
@@ -192,7 +192,7 @@ fn Server.add(self, draft: Draft) -> Text {
 fn Server.cancel(self, cancellation: Cancellation) -> Text {
   claim if succeeds { @has_canceled(cancellation) }
 
-  @update((edit book) => {
+  store.update(@home, (edit book) => {
     change = book.cancel(cancellation.id, Clock.now())
     "{cancellation.author} canceled {wording.change_text(change, @local)}"
   })
@@ -200,10 +200,4 @@ fn Server.cancel(self, cancellation: Cancellation) -> Text {
 
 fn with_details(heading: Str, details: [Text]) -> Text {
   heading + details.map(line => "\n  {line}").join("")
-}
-
-fn Server.update(self, change: fn(edit Book) -> Text fails Refusal) -> Text {
-  summary = store.update(@home, change)
-  store.log_edit(summary)
-  summary
 }

@@ -70,13 +70,14 @@ pub fn load(folder: Path) -> Book {
 }
 
 // Edits the book, and saves it before anyone sees the edit. If `change` fails, nothing changes.
+// `change` returns a summary, which is logged as the edit takes effect.
 pub fn update(home: Home, change: fn(edit Book) -> Text fails Refusal) -> Text {
   // The edit starts from the daemon's book, and only its outcome is committed.
   claim before edit_copy(start, _) {
     last Latest.book returned current and identical(start, current)
   }
 
-  claim before commit(_, book) {
+  claim before commit(_, book, _) {
     last edit_copy returned (changed, _) and identical(book, changed)
   }
 
@@ -88,7 +89,7 @@ pub fn update(home: Home, change: fn(edit Book) -> Text fails Refusal) -> Text {
 
   semaphore.with_permit(Writing, () => {
     (book, summary) = edit_copy(Latest.book(), change)
-    commit(home, book)
+    commit(home, book, summary)
     summary
   })
 }
@@ -99,7 +100,7 @@ fn edit_copy(start: Book, change: fn(edit Book) -> Text fails Refusal) -> (Book,
   (book, summary)
 }
 
-fn commit(home: Home, take book: Book) {
+fn commit(home: Home, take book: Book, summary: Str) {
   // Nothing but this book is written.
   claim before io.save_private(_, contents) { json.spells(contents, old book) }
   claim never uses files except [files.read, io.save_private]
@@ -120,15 +121,20 @@ fn commit(home: Home, take book: Book) {
   io.save_private(file_in(home.folder), encoded) catch e {
     // A save can fail after it has replaced the file, and a restart would then find the edit.
     found = io.read(file_in(home.folder)) catch _ { fail e }
-    if found == encoded.bytes { Latest.replace(Frozen.of(book)) }
+    if found == encoded.bytes { adopt(book, summary) }
     fail e
   }
 
+  adopt(book, summary)
+}
+
+fn adopt(take book: Book, summary: Str) {
   Latest.replace(Frozen.of(book))
+  log_edit(summary)
 }
 
 // The log is the only record of a change once it's over.
-pub fn log_edit(summary: Str) {
+fn log_edit(summary: Str) {
   claim Log.line.calls.size == summary.lines().size
 
   for line in summary.lines() { Log.line(system.unquoted_line(line)) }
