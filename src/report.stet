@@ -35,7 +35,8 @@ pub fn caveats(book: Book, added: Change, local: Zone) -> List<Text> {
 
   // None of these has ended, since adding a change forgets those that have.
   rivals = book.changes.filter(
-    other => covered.any((name, item) => resolve.competes(other, added.effect.aspect(), name, item))
+    other => other.effect.aspect() == added.effect.aspect()
+      and covered.any((name, item) => other.scope.covers(name, item))
   )
   for rival in rivals {
     if rival.outranks(added) {
