@@ -95,6 +95,27 @@ test "a second daemon refuses to start, and leaves the first one's socket alone"
   })
 }
 
+// The program wrote this before it told authors what they override.
+const earlier_book = `{"menu":{`
+  + `"soup":{"category":"lunch","price":6.50,"min":5.00,"max":8.00,"available":true},`
+  + `"tea":{"category":"drinks","price":2.00,"min":2.00,"max":3.00,"available":true}},"changes":[`
+  + `{"id":1,"scope":{"category":"lunch"},"effect":{"percent_off":20.00},`
+  + `"hours":{"weekly":{"days":["mon"],"opens":480,"closes":840}},"author":"ann"},`
+  + `{"id":2,"scope":{"item":"soup"},"effect":{"percent_off":5.00},`
+  + `"hours":{"ends":"2027-03-01T10:00:00.000Z"},"author":"bo"},`
+  + `{"id":3,"scope":"all","effect":"sold_out",`
+  + `"hours":{"starts":"2027-03-01T10:00:00.000Z","ends":"2027-03-01T11:00:00.000Z"},"author":"bo"}`
+  + `],"last_id":3}`
+
+test "an earlier version's book opens, and gives the same menu" {
+  on_machine(() => {
+    write_file("branch/book.json", earlier_book)
+    _ = start_daemon()
+    expect ask("preview").ends_with("\nsoup  6.17  available\ntea   2.00  available")
+    expect ask("preview --at 10:00").ends_with("\nsoup  5.20  unavailable\ntea   2.00  unavailable")
+  })
+}
+
 test "a damaged book stops the daemon, and isn't replaced" {
   on_machine(() => {
     write_file("branch/book.json", `{"menu":`)
