@@ -92,6 +92,11 @@ The numbers are those of the rules in NOTES.md.
 7. **Head office.** No request alters head office's menu unless the kernel says that it came from head office's user. No item that head office has withdrawn is sent as available.
 
    *Only tested:* the modes of the socket and book.json, and that another user can still add and cancel changes. Those tests run as one user, and name a different one as head office.
+8. **Options.** That a repeated option is refused is only tested.
+9. **The log.** A request that makes the daemon turn to a new book logs that edit's summary once, even if the save failed. No other request logs one.
+
+   *Only tested:* what the summary and the log's lines say, including the changes that are overridden and the items that are dropped. A daemon that's stopped during a save may not log that edit.
+10. **Earlier books.** That an earlier version's book.json opens, and gives the same menu, is only tested.
 
 Before each save and each update, the daemon is proved to check that its folder is still its own. That the check spots a replaced folder is only tested.
 
@@ -101,4 +106,4 @@ The proofs don't rule out a panic. The socket's limits, decoding requests and pr
 Head office's prices are checked against their own bounds, as they arrive and when they're loaded. The changes' ids are checked when they're loaded.
 
 ## The tests
-The whole daemon's updates, previews and explanations are compared with a plain model's. That runs in five time zones, two of which change their clocks, while head office reprices, drops, adds and moves items. `--from` and `--until` are compared with another model around nine real changes of the clocks. Other tests have several clients act at once, and simulate crashes, power cuts and disk faults during each kind of edit. The scripts in test/ use a real socket, processes and signals, a folder that's replaced while in use, and a menu of 150,000 items.
+The whole daemon's updates, previews and explanations, and the overridden changes and dropped items that it reports, are compared with a plain model's. That runs in five time zones, two of which change their clocks, while head office reprices, drops, adds and moves items. `--from`, `--until` and `--at` are compared with another model around nine real changes of the clocks. Other tests have several clients act at once, and simulate crashes, power cuts and disk faults during each kind of edit. The scripts in test/ use a real socket, processes and signals, a folder that's replaced while in use, and a menu of 150,000 items.
