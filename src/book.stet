@@ -2,12 +2,14 @@
 import json { Json }
 import ./changes { Change, Effect, Scope }
 import ./hours { Hours }
-import ./menu { Menu, Name }
+import ./menu { Menu, Name, ScheduledMenu }
 import ./refusal { refuse }
 
 pub type Book {
-  // This is empty only until head office first publishes.
-  pub readonly menu: Menu = Map(),
+  // The menu before any in `scheduled`. It's empty only until head office first publishes.
+  pub readonly base_menu: Menu = Map(),
+  // A menu stays here when its time comes, so taking over needs no save.
+  pub readonly scheduled: List<ScheduledMenu> = [],
   pub readonly changes: List<Change> = [],
   pub readonly last_id: Int = 0,
 }
@@ -15,8 +17,24 @@ pub type Book {
   claim every change in @changes { change.id <= @last_id }
   claim every at in 1..@changes.size { @changes[at - 1].id < @changes[at].id }
   claim every method { @last_id >= old @last_id }
+  // Scheduled menus take their ids from the same series, and are in order of time.
+  // allow(slow-guard): it's tested once, at the start, and each entry has already cost a whole save
+  claim every entry in @scheduled {
+    entry.id <= @last_id and every change in @changes { change.id != entry.id }
+  }
+  // allow(slow-guard): as above
+  claim every later in 0..@scheduled.size {
+    every earlier in 0..later {
+      @scheduled[earlier].starts < @scheduled[later].starts
+        and @scheduled[earlier].id != @scheduled[later].id
+    }
+  }
+  claim every entry in @scheduled { not entry.menu.is_empty() and not @base_menu.is_empty() }
 
-pub Book is Json { is_saved = true }
+pub Book is Json {
+  is_saved = true
+  base_menu as "menu"
+}
 
 // Book's claim compares only neighbors, so that it's quick to test when the book is loaded.
 pub proof fn ids_are_unique(book: Book) {
@@ -27,17 +45,61 @@ pub proof fn ids_are_unique(book: Book) {
 
 pub fn Book.new() -> Book { Book {} }
 
-pub fn Book.publish(edit self, take menu: Menu) {
+pub spec fn Book.has_same_menus(self, other: Book) -> Bool {
+  identical(@base_menu, other.base_menu) and identical(@scheduled, other.scheduled)
+}
+
+// Counts the scheduled menus whose time has come by `moment`.
+fn Book.count_due(self, moment: Moment) -> Size {
+  @scheduled.find_where(entry => entry.starts > moment) else @scheduled.size
+}
+
+// Returns head office's menu as of `moment`.
+pub fn Book.menu_at(self, moment: Moment) -> read Menu {
+  due = @count_due(moment)
+  if due == 0 { @base_menu } else { @scheduled[due - 1].menu }
+}
+
+// Returns the menus that are still to come at `moment`, in order of time.
+pub fn Book.waiting(self, moment: Moment) -> [ScheduledMenu] { @scheduled[@count_due(moment)..] }
+
+pub fn Book.publish(edit self, take menu: Menu, now: Moment) {
   claim @changes == old @changes
   claim fails == (old menu).is_empty()
-  claim identical(@menu, if succeeds { old menu } else { old @menu })
+  claim if succeeds { identical(@menu_at(now), old menu) } else { identical(self, old self) }
 
-  if menu.is_empty() { fail refuse("the menu has no items") }
-  @menu = menu
+  check_items(menu)
+  due = @count_due(now)
+  @base_menu = menu
+  @scheduled.remove_range(0, due)
+}
+
+// This also forgets the menus that have been replaced, so that the book doesn't grow forever.
+pub fn Book.schedule(
+  edit self,
+  take menu: Menu,
+  starts: Moment,
+  author: Name,
+  now: Moment,
+) -> ScheduledMenu {
+  require starts > now
+
+  check_items(menu)
+  @require_menu()
+  if @scheduled.first_where(entry => entry.starts == starts) is some(first) {
+    fail refuse("menu #{first.id} is already scheduled for that time")
+  }
+
+  @publish(@menu_at(now), now)
+  position = @count_due(starts)
+  @last_id += 1
+  entry = ScheduledMenu { id: @last_id, menu, starts, author }
+  @scheduled.insert(position, entry)
+  entry
 }
 
 pub fn Book.require_menu(self) {
-  if @menu.is_empty() { fail refuse("head office hasn't published a menu yet") }
+  if @base_menu.is_empty() { fail refuse("head office hasn't published a menu yet") }
 }
 
 spec fn is_on_menu(scope: Scope, menu: Menu) -> Bool {
@@ -64,7 +126,7 @@ pub fn Book.add(
   author: Name,
   now: Moment,
 ) -> Change {
-  claim identical(@menu, old @menu)
+  claim @has_same_menus(old self)
   claim every change in old @changes { change.hours.has_ended(now) or @changes.has(change) }
   claim if succeeds { @changes.has(result) and result.id > old @last_id }
   claim if fails { identical(self, old self) }
@@ -80,13 +142,14 @@ pub fn Book.add(
 
   // A fair change is never refused.
   claim succeeds
-    == (is_on_menu(scope, @menu)
-      and is_in_bounds(effect, scope, @menu)
+    == (is_on_menu(scope, @menu_at(now))
+      and is_in_bounds(effect, scope, @menu_at(now))
       and has_time_left(hours, now))
 
   @require_menu()
-  check_scope(@menu, scope)
-  check_price(@menu, scope, effect)
+  menu = @menu_at(now)
+  check_scope(menu, scope)
+  check_price(menu, scope, effect)
   check_hours(hours, now)
 
   proof ids_are_unique(self)
@@ -98,7 +161,7 @@ pub fn Book.add(
 }
 
 pub fn Book.cancel(edit self, id: Int, now: Moment) -> Change {
-  claim identical(@menu, old @menu)
+  claim @has_same_menus(old self)
   claim @changes
     == if succeeds { (old @changes).filter(change => change.id != id) } else { old @changes }
 
@@ -116,6 +179,10 @@ pub fn Book.cancel(edit self, id: Int, now: Moment) -> Change {
   ) else fail refuse("there's no change {id}, or it's already over"))
   @changes.retain(change => change.id != id)
   canceled
+}
+
+fn check_items(menu: Menu) {
+  if menu.is_empty() { fail refuse("the menu has no items") }
 }
 
 fn check_scope(menu: Menu, scope: Scope) {

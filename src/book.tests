@@ -7,7 +7,7 @@ fn hour(count: Int) -> Moment { Moment.epoch() + 1h * count }
 
 fn until(end: Int) -> Hours { Hours { starts: none, ends: hour(end), weekly: none } }
 
-fn with_soup() -> Book { Book { menu: Map.of_pairs([("soup", soup)]) } }
+fn with_soup() -> Book { Book { base_menu: Map.of_pairs([("soup", soup)]) } }
 
 fn refusal_of(scope: Scope, effect: Effect, hours: Hours) -> Text? {
   var book = with_soup()

@@ -1,9 +1,11 @@
 // A simulated branch, for the tests that run the real main as the daemon and as its clients.
 import io
+import json
 import tasks
 import time
 import server/scenarios { CommandResult, HostProcess, run_command, start_command, wait }
 import ./main
+import ./registers { Update }
 
 pub const menu_csv = """
   item,category,price,min,max,available
@@ -76,6 +78,19 @@ pub fn FakeTills.set_trouble(edit self, trouble: Trouble?) { @trouble = trouble 
 pub fn FakeTills.updates(self) -> List<Text> { @received }
 
 pub fn FakeTills.take_updates(edit self) -> List<Text> { replace(edit @received, []) }
+
+// Returns the updates since the last call, each in a short form such as "soup 5.20 off, -tea".
+pub fn sent() -> List<Text> {
+  wait(100ms)
+  Tills.take_updates().map(line => {
+    update = json.decode<Update>(line) catch e { panic("an update is JSON: {e}") }
+    set = update.set.map(
+      (name, listing) => "{name} {listing.price}{if listing.is_available { "" } else { " off" }}"
+    )
+    (if update.is_whole_menu { "whole: " } else { "" })
+      + (set + update.remove.map(name => "-{name}")).join(", ")
+  })
+}
 
 // The register command. Even when it goes on to fail, it has applied the update.
 fn till() -> u8 {

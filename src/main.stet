@@ -29,8 +29,8 @@ data Options {
 }
 
 type Command =
-  | serve(Serve)                     // run the daemon
-  | publish(file: cli.File, Signed)  // replace head office's menu with a CSV file
+  | serve(Serve)                      // run the daemon
+  | publish(file: cli.File, Publish)  // replace head office's menu with a CSV file
   // take a share, such as 20%, or an amount off head office's price
   | discount(amount: Text, Terms)
   | price(price: Price, Terms)  // charge this price
@@ -49,6 +49,11 @@ data Serve {
 }
 
 type Timeout = Duration where it > 0s, "has to be above zero"
+
+data Publish {
+  from: Text?,  // when it takes over, if not now: 14:00, 2027-03-01T14:00 or 90m
+  by: Name,     // who is doing this
+}
 
 data Terms {
   item: Name?,      // the change is for this item
@@ -76,6 +81,8 @@ Serve is cli.Cli {
   timeout as "--timeout DURATION"
   head_office_user as "--head-office-user UID"
 }
+
+Publish is cli.Cli { from as "--from TIME", by as "--by NAME" }
 
 Signed is cli.Cli { by as "--by NAME" }
 
@@ -120,8 +127,11 @@ fn run(folder: Path, command: Command) -> u8 {
       daemon.run(folder, register_command, options.head_office_user.map(user => Int(user)))
       return 0
     }
-    :publish(file, signed) =>
-      :publish(Publication { menu: menu.parse_csv(io.read_text(file.path())), author: signed.by })
+    :publish(file, options) => :publish(Publication {
+      menu: menu.parse_csv(io.read_text(file.path())),
+      from: options.from,
+      author: options.by,
+    })
     :discount(amount, terms) => terms.request(
       read_discount(amount)
         else fail refuse("a discount is a share up to 100%, or an amount such as 1.50")

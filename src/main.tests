@@ -275,6 +275,7 @@ test "an option that's given twice is a wrong command line, and changes nothing"
       ("--category", "available --category lunch --until 1h --by bo --category=drinks"),
       ("--all", "sold-out --all --all --until 1h --by bo"),
       ("--from", "price 6 --item soup --from 1h --from 2h --until 1h --by bo"),
+      ("--from", "publish menu.csv --from 1h --from 2h --by hq"),
       ("--until", "price 6 --item soup --until 1h --until 2h --by bo"),
       ("--by", "publish menu.csv --by hq --by bo"),
       ("--by", "cancel 1 --by ann --by bo"),

@@ -22,6 +22,9 @@ pub Item is Json { is_available as "available" }
 // The items by name, in head office's order.
 pub type Menu = Map<Name, Item>
 
+// A menu that replaces head office's whole menu at `starts`.
+pub data ScheduledMenu { id: Int, menu: Menu, starts: Moment, author: Name }
+
 data Row { item: Name, category: Name, price: Price, min: Price, max: Price, available: Bool }
 Row is csv.Csv
 

@@ -16,7 +16,7 @@ pub type Request =
   | explain(Question)
   | status
 
-pub data Publication { menu: Menu, author: Name }
+pub data Publication { menu: Menu, from: Text?, author: Name }
 pub data Draft { scope: Scope, effect: Effect, when: Schedule, author: Name }
 pub data Cancellation { id: Int, author: Name }
 pub data Preview { at: Text? }

@@ -20,8 +20,8 @@ pub fn list_changes(book: Book, now: Instant, local: Zone) -> Text {
 }
 
 // Returns a line for each way in which a new change may do less or more than its author expects.
-pub fn caveats(book: Book, added: Change, local: Zone) -> List<Text> {
-  covered = book.menu.filter((name, item) => added.scope.covers(name, item))
+pub fn caveats(book: Book, added: Change, now: Moment, local: Zone) -> List<Text> {
+  covered = book.menu_at(now).filter((name, item) => added.scope.covers(name, item))
   var lines = List<Text>()
   for name, item in covered {
     if resolve.asked_price(added.effect, item.price) < item.min {
@@ -64,7 +64,7 @@ pub fn dropped_items(menu: Menu, replacement: Menu) -> List<Text> {
 }
 
 pub fn preview(book: Book, at: Instant, local: Zone) -> Text {
-  claim fails == book.menu.is_empty()
+  claim fails == book.menu_at(at.moment).is_empty()
   claim if succeeds {
     result.ends_with(unicode.format_table(preview_rows(book, at), [:left, :right]).trim_end())
   }
@@ -76,7 +76,7 @@ pub fn preview(book: Book, at: Instant, local: Zone) -> Text {
 
 fn preview_rows(book: Book, at: Instant) -> List<List<Text>> {
   // There's a row for each item that the registers get at that moment, with the same values.
-  spec shown = resolve.listings(book.menu, book.changes, at).entry_list()
+  spec shown = resolve.listings(book.menu_at(at.moment), book.changes, at).entry_list()
   claim result.size == shown.size
   claim every row, entry in shown {
     result[row] is [name, price, availability]
@@ -86,7 +86,7 @@ fn preview_rows(book: Book, at: Instant) -> List<List<Text>> {
   }
 
   var rows = List<List<Text>>()
-  for name, listing in resolve.listings(book.menu, book.changes, at) {
+  for name, listing in resolve.listings(book.menu_at(at.moment), book.changes, at) {
     rows.push([name, "{listing.price}", availability_text(listing)])
   }
 
@@ -101,13 +101,14 @@ fn availability_text(listing: Listing) -> Text {
 
 // Explains every item if `only` is none.
 pub fn explain(book: Book, only: Str?, at: Instant, local: Zone) -> Text {
-  claim fails == (book.menu.is_empty() or (only is some(name) and not book.menu.has(name)))
+  spec menu = book.menu_at(at.moment)
+  claim fails == (menu.is_empty() or (only is some(name) and not menu.has(name)))
   claim if succeeds {
     result == explanation_lines(book, only, at, local).join("\n")
   }
 
   book.require_menu()
-  if only is some(name) and not book.menu.has(name) {
+  if only is some(name) and not book.menu_at(at.moment).has(name) {
     fail refuse("the menu has no item named {name}")
   }
 
@@ -120,7 +121,7 @@ spec fn states(lines: [Text], name: Str, shown: Listing) -> Bool {
 
 fn explanation_lines(book: Book, only: Str?, at: Instant, local: Zone) -> List<Text> {
   // Each item that's asked about is given the values that the registers get at that moment.
-  claim every name, shown in resolve.listings(book.menu, book.changes, at) {
+  claim every name, shown in resolve.listings(book.menu_at(at.moment), book.changes, at) {
     if only is none or only == name { states(result, name, shown) }
   }
 
@@ -129,8 +130,9 @@ fn explanation_lines(book: Book, only: Str?, at: Instant, local: Zone) -> List<T
     change => not change.hours.include(at) and not change.hours.has_ended(at.moment)
   )
   var lines: List<Text> = ["at {moment_text(at.moment, local)}"]
-  for name, item in book.menu {
-    invariant every done, its in book.menu {
+  menu = book.menu_at(at.moment)
+  for name, item in menu {
+    invariant every done, its in menu {
       if not _rest.has(done) and (only is none or only == done) {
         states(lines, done, resolve.listing(done, its, active))
       }

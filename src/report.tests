@@ -4,7 +4,9 @@ import ./hours { Hours }
 const soup = Item { category: "lunch", price: 6.50, min: 5, max: 8, is_available: true }
 const start = Instant { moment: Moment.epoch(), offset: 0 }
 
-fn publish(edit book: Book, item: Item) { book.publish(Map.of_pairs([("soup", item)])) }
+fn publish(edit book: Book, item: Item) {
+  book.publish(Map.of_pairs([("soup", item)]), start.moment)
+}
 
 // Each change ends on January 2, 1970.
 fn add(edit book: Book, scope: Scope, effect: Effect, starts: Moment? = none) {

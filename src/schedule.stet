@@ -87,6 +87,11 @@ pub fn read_moment(text: Str, now: Moment, local: Zone) -> Moment {
   read_showing(text, present, local).moment
 }
 
+// Reads a menu's `--from`, in the same way as a change's.
+pub fn read_from(text: Str, now: Moment, local: Zone) -> Moment {
+  read_start(text, Showing.of(now, local), local).moment
+}
+
 // Reads `--from`, for which the present minute means its start.
 fn read_start(text: Str, present: Showing, local: Zone) -> Showing {
   if text != present.minute_text() { return read_showing(text, present, local) }

@@ -36,9 +36,9 @@ spec fn Server.is_serving_head_office(self) -> Bool {
 }
 
 fn Server.serve_client(self, client: net.Conn) {
-  // Whatever another user asks for, head office's menu stays as it was.
+  // Whatever another user asks for, head office's menus stay as they were.
   claim before store.commit(_, book, _) {
-    @is_serving_head_office() or (last Latest.book returned was and identical(book.menu, was.menu))
+    @is_serving_head_office() or (last Latest.book returned was and book.has_same_menus(was))
   }
 
   claim before Server.answer(_, _, may_publish) { may_publish == @is_serving_head_office() }
@@ -67,9 +67,10 @@ fn Server.reply_to(self, line: [u8], is_head_office: Bool) -> Reply {
 }
 
 spec fn Server.has_published(self, publication: Publication) -> Bool {
-  any Book.publish(book, _) returned _ {
-    identical(book.menu, publication.menu) and store.was_committed(@home.folder, book)
-  }
+  last Server.start_of(_, publication.from, _) returned starts
+    and last store.edit_copy returned (book, _)
+    and identical(book.menu_at(starts), publication.menu)
+    and store.was_committed(@home.folder, book)
 }
 
 spec fn Server.has_added(self, draft: Draft) -> Bool {
@@ -166,14 +167,27 @@ fn Server.instant(self, at: Str?) -> Instant {
   Instant.in_zone(max(moment, now), @local)
 }
 
+// Returns when a menu that's published now takes over.
+fn Server.start_of(self, from: Str?, now: Moment) -> Moment {
+  if from is some(text) { max(now, schedule.read_from(text, now, @local)) } else { now }
+}
+
 fn Server.publish(self, publication: Publication) -> Text {
   claim if succeeds { @has_published(publication) }
 
   store.update(@home, (edit book) => {
-    dropped = report.dropped_items(book.menu, publication.menu)
-    book.publish(publication.menu)
-    items = book.menu.size.with_noun("item", "items")
-    with_details("{publication.author} published a menu of {items}", dropped)
+    now = Clock.now()
+    starts = @start_of(publication.from, now)
+    dropped = report.dropped_items(book.menu_at(starts), publication.menu)
+    heading = if starts > now {
+      entry = book.schedule(publication.menu, starts, publication.author, now)
+      "scheduled {wording.scheduled_text(entry, @local)}"
+    } else {
+      book.publish(publication.menu, now)
+      "{publication.author} published a {wording.menu_text(publication.menu)}"
+    }
+
+    with_details(heading, dropped)
   })
 }
 
@@ -184,7 +198,7 @@ fn Server.add(self, draft: Draft) -> Text {
     now = Clock.now()
     hours = draft.when.read(now, @local)
     change = book.add(draft.scope, draft.effect, hours, draft.author, now)
-    caveats = report.caveats(book, change, @local)
+    caveats = report.caveats(book, change, now, @local)
     with_details("added {wording.change_text(change, @local)}", caveats)
   })
 }

@@ -71,18 +71,18 @@ fn Updater.round(edit self, watch: tasks.Watch) {
   // It then sleeps until the next boundary, or after a failure, until the retry if that's sooner.
   claim before sleep_between(start, end, _) {
     (any Updater.update_registers(_, used, at) returned _ {
-      start == at.moment and end == resolve.next_boundary(used.changes, start, old @local)
+      start == at.moment and end == next_boundary(used, start, old @local)
     })
       or (any Updater.update_registers(_, used, at) failed _ {
         start == at.moment
-          and end <= resolve.next_boundary(used.changes, start, old @local)
+          and end <= next_boundary(used, start, old @local)
           and is_in_time_to_retry(end)
       })
   }
 
   book = Latest.book()
   now = Instant.in_zone(Clock.now(), @local)
-  var wake = resolve.next_boundary(book.changes, now.moment, @local)
+  var wake = next_boundary(book, now.moment, @local)
 
   @update_registers(book, now) catch e {
     if tasks.is_canceled() { return }
@@ -92,6 +92,12 @@ fn Updater.round(edit self, watch: tasks.Watch) {
   }
 
   sleep_between(now.moment, wake, watch)
+}
+
+// Returns when a change may next begin or end, or a menu takes over if that's sooner.
+fn next_boundary(book: Book, now: Moment, local: Zone) -> Moment {
+  boundary = resolve.next_boundary(book.changes, now, local)
+  min(boundary, book.waiting(now).first()?.starts else boundary)
 }
 
 // Returns when the book is edited, or the clock leaves this stretch of time in either direction.
@@ -123,10 +129,12 @@ spec fn has_become(name: Name, before: Listing?, after: Listing?) -> Bool {
 }
 
 fn Updater.update_registers(edit self, book: Book, now: Instant) {
+  spec due = book.menu_at(now.moment)
+
   // Whatever goes to the command is the menu for `now`, and within head office's bounds.
   claim before RegisterCommand.send(_, sent) {
     every name, listing in sent.set {
-      book.menu.get(name) is some(item)
+      due.get(name) is some(item)
         and item.min <= listing.price <= item.max
         and (item.is_available or not listing.is_available)
         and listing == resolve.listing(name, item, resolve.in_force(book.changes, now))
@@ -134,22 +142,22 @@ fn Updater.update_registers(edit self, book: Book, now: Instant) {
   }
 
   // The command is run at most once, with just what's planned, and only if there's something to do.
-  spec present = resolve.listings(book.menu, book.changes, now)
+  spec present = resolve.listings(due, book.changes, now)
   claim before RegisterCommand.send(_, sent) {
     identical(sent, (old @registers).plan(present))
-      and not (sent.is_empty() or book.menu.is_empty() or RegisterCommand.send called)
+      and not (sent.is_empty() or due.is_empty() or RegisterCommand.send called)
   }
 
   claim fails == (RegisterCommand.send failed _)
 
   // Whatever the registers may have shown, they now show the present menu, and that's recorded.
-  claim if succeeds and not book.menu.is_empty() {
+  claim if succeeds and not due.is_empty() {
     every name: Name, real: Listing? {
       if (old @registers).may_show(name, real) { has_become(name, real, present.get(name)) }
     }
   }
 
-  claim if succeeds and not book.menu.is_empty() {
+  claim if succeeds and not due.is_empty() {
     every name: Name, real: Listing? {
       @registers.may_show(name, real) == (real == present.get(name))
     }
@@ -165,9 +173,10 @@ fn Updater.update_registers(edit self, book: Book, now: Instant) {
   }
 
   // An empty menu would clear the registers.
-  if book.menu.is_empty() { return }
+  menu = book.menu_at(now.moment)
+  if menu.is_empty() { return }
 
-  wanted = resolve.listings(book.menu, book.changes, now)
+  wanted = resolve.listings(menu, book.changes, now)
   update = @registers.plan(wanted)
   if update.is_empty() { return }
 

@@ -1,20 +1,7 @@
 import server/scenarios { move_clock, wait, write_file }
-import ./branch { FakeTills, Tills, ask, menu_csv, on_machine, open_branch, start_daemon }
+import ./branch { FakeTills, Tills, ask, menu_csv, on_machine, open_branch, sent, start_daemon }
 
 with scenarios, Tills = FakeTills.new()
-
-// Returns the updates since the last call, each in a short form such as "soup 5.20 off, -tea".
-fn sent() -> List<Text> {
-  wait(100ms)
-  Tills.take_updates().map(line => {
-    update = json.decode<Update>(line) catch e { panic("an update is JSON: {e}") }
-    set = update.set.map(
-      (name, listing) => "{name} {listing.price}{if listing.is_available { "" } else { " off" }}"
-    )
-    (if update.is_whole_menu { "whole: " } else { "" })
-      + (set + update.remove.map(name => "-{name}")).join(", ")
-  })
-}
 
 fn publish(csv: Str) {
   write_file("menu.csv", csv)

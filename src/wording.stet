@@ -2,6 +2,7 @@
 import zone { Zone }
 import ./changes { Change, Effect, Scope }
 import ./hours { Hours, MinuteOfDay, Weekly }
+import ./menu { Menu, ScheduledMenu }
 
 pub fn moment_text(moment: Moment, local: Zone) -> Text {
   seconds = if local.to_local(moment).time.second == 0 { "" } else { ":%S" }
@@ -11,6 +12,13 @@ pub fn moment_text(moment: Moment, local: Zone) -> Text {
 pub fn change_text(change: Change, local: Zone) -> Text {
   what = effect_text(change.effect, scope_text(change.scope))
   "#{change.id} {what}, {hours_text(change.hours, local)}, by {change.author}"
+}
+
+pub fn menu_text(menu: Menu) -> Text { "menu of {menu.size.with_noun("item", "items")}" }
+
+pub fn scheduled_text(entry: ScheduledMenu, local: Zone) -> Text {
+  from = moment_text(entry.starts, local)
+  "#{entry.id} {menu_text(entry.menu)}, from {from}, by {entry.author}"
 }
 
 fn scope_text(scope: Scope) -> Text {

@@ -1,0 +1,111 @@
+// Tests of menus that head office schedules ahead, through the real main.
+import time
+import server/scenarios {
+  HostProcess, move_clock, read_file, remove_file, set_disk_fault, wait, write_file,
+}
+import ./branch { FakeTills, Tills, ask, expect_refusal, on_machine, sent, start_daemon }
+
+with scenarios, Tills = FakeTills.new()
+
+const next_csv = """
+  item,category,price,min,max,available
+  soup,lunch,7.50,7.00,9.00,yes
+  sandwich,lunch,10.00,6.00,10.50,yes
+  pie,lunch,4.00,3.00,5.00,yes
+  """
+
+const noon_menu = "#1 menu of 3 items, from Fri 2027-01-08 12:00 UTC, by hq"
+
+// The scene begins on Thursday night, with next.csv scheduled for noon on Friday.
+fn with_noon_menu(scene: fn(HostProcess)) {
+  on_machine(() => {
+    process = branch.open_branch_at("2027-01-07T21:22:11Z")
+    _ = sent()
+    write_file("next.csv", next_csv)
+    write_file("soup.csv", branch.menu_csv.lines()[..2].join("\n"))
+    expect ask("publish next.csv --from 12:00 --by hq") == "scheduled {noon_menu}\n  dropped: tea"
+    scene(process)
+  })
+}
+
+// Skips all but the last 7 seconds, so that the daemon has to wake on time by itself.
+fn wait_until_friday(time_of_day: Str) {
+  moment = time.parse("2027-01-08T{time_of_day}Z") else panic("that's a time")
+  move_clock(moment - 7s - Clock.now())
+  wait(7s)
+}
+
+fn prices_at(at: Str) -> Text {
+  ask("preview --at {at}").lines()[1..].map(line => line.words().list()[..2].join(" ")).join(", ")
+}
+
+test "a scheduled menu takes over at its time, even if nothing can be saved" {
+  with_noon_menu(process => {
+    expect process.stderr().contains("scheduled {noon_menu}\n  dropped: tea\n")
+    expect prices_at("11:59") == "soup 6.50, sandwich 9.00, tea 2.00"
+    expect prices_at("12:00") == "soup 7.50, sandwich 10.00, pie 4.00"
+
+    remove_file("next.csv")
+    set_disk_fault(each(:ok, :full), optional: true)
+    wait_until_friday("11:59:59")
+    expect sent() == []
+    wait(1s)
+    expect sent() == ["soup 7.50, sandwich 10.00, pie 4.00, -tea"]
+  })
+}
+
+test "a menu can't be scheduled before one is in force" {
+  on_machine(() => {
+    _ = start_daemon()
+    expect_refusal(
+      "publish menu.csv --from 12:00 --by hq",
+      "head office hasn't published a menu yet",
+    )
+    expect ask("status") == "waiting for head office's menu"
+    expect ask("publish menu.csv --from 09:00 --by hq") == "hq published a menu of 3 items"
+  })
+}
+
+test "a menu is refused for a moment that's taken, a bad time or a bad file" {
+  with_noon_menu(_ => {
+    saved = read_file("branch/book.json")
+    write_file("empty.csv", next_csv.lines()[0])
+    write_file("dear.csv", next_csv.replace("7.50", "9.50"))
+    for (arguments, reason) in [
+      ("menu.csv --from 12:00", "menu #1 is already scheduled for that time"),
+      ("menu.csv --from 2027-01-08T13:00:00+01:00", "menu #1 is already scheduled for that time"),
+      ("menu.csv --from noon", "noon isn't a time, such as 14:00, 2027-03-01T14:00 or 90m"),
+      ("empty.csv --from 13:00", "the menu has no items"),
+      ("dear.csv --from 13:00", "soup costs 9.50, which is outside its bounds of 7.00 to 9.00"),
+    ] {
+      expect_refusal("publish {arguments} --by hq", reason)
+    }
+
+    expect read_file("branch/book.json") == saved
+  })
+}
+
+test "scheduling forgets the menus that have been replaced, and keeps the one in force" {
+  with_noon_menu(process => {
+    wait_until_friday("12:30:00")
+    _ = ask("publish soup.csv --from 1h --by hq")
+    expect read_file("branch/book.json") is some(saved) and not saved.contains("tea")
+
+    _ = sent()
+    process.signal(:kill)
+    _ = start_daemon()
+    expect sent() == ["whole: soup 7.50, sandwich 10.00, pie 4.00"]
+  })
+}
+
+test "a branch's edit under a clock that's too fast doesn't bring a menu forward for good" {
+  with_noon_menu(_ => {
+    wait_until_friday("12:30:00")
+    _ = ask("sold-out --item soup --days sun --by bo")
+    _ = sent()
+    wait_until_friday("08:00:00")
+    expect sent() == ["soup 6.50, sandwich 9.00, tea 2.00, -pie"]
+    wait_until_friday("12:00:00")
+    expect sent() == ["soup 7.50, sandwich 10.00, pie 4.00, -tea"]
+  })
+}
