@@ -54,10 +54,14 @@ fn Book.count_due(self, moment: Moment) -> Size {
   @scheduled.find_where(entry => entry.starts > moment) else @scheduled.size
 }
 
+// Returns the scheduled menu that's due at `moment`, or none if the base menu is.
+pub fn Book.scheduled_at(self, moment: Moment) -> read ScheduledMenu? {
+  @scheduled.get(@count_due(moment) - 1)
+}
+
 // Returns head office's menu as of `moment`.
 pub fn Book.menu_at(self, moment: Moment) -> read Menu {
-  due = @count_due(moment)
-  if due == 0 { @base_menu } else { @scheduled[due - 1].menu }
+  if @scheduled_at(moment) is some(entry) { entry.menu } else { @base_menu }
 }
 
 // Returns the menus that are still to come at `moment`, in order of time.

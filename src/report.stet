@@ -7,15 +7,16 @@ import ./hours { Instant }
 import ./menu { Item, Menu }
 import ./refusal { refuse }
 import ./resolve { Listing }
-import ./wording { change_text, moment_text }
+import ./wording { change_text, moment_text, scheduled_text }
 
 pub fn list_changes(book: Book, now: Instant, local: Zone) -> Text {
-  rows: List<List<Text>> = book.changes
+  var rows: List<List<Text>> = book.changes
     .filter(change => not change.hours.has_ended(now.moment))
     .map(change => [
       if change.hours.include(now) { "in force" } else { "waiting" },
       change_text(change, local),
     ])
+  for entry in book.waiting(now.moment) { rows.push(["waiting", scheduled_text(entry, local)]) }
   if rows.is_empty() { "no changes" } else { unicode.format_table(rows, []).trim_end() }
 }
 
@@ -63,6 +64,11 @@ pub fn dropped_items(menu: Menu, replacement: Menu) -> List<Text> {
   lines
 }
 
+// These will replace a menu that takes over at `starts`, so its author has to be told.
+pub fn still_to_come(book: Book, starts: Moment, local: Zone) -> List<Text> {
+  book.waiting(starts).map(entry => "still to come: {scheduled_text(entry, local)}")
+}
+
 pub fn preview(book: Book, at: Instant, local: Zone) -> Text {
   claim fails == book.menu_at(at.moment).is_empty()
   claim if succeeds {
@@ -100,11 +106,11 @@ fn availability_text(listing: Listing) -> Text {
 }
 
 // Explains every item if `only` is none.
-pub fn explain(book: Book, only: Str?, at: Instant, local: Zone) -> Text {
+pub fn explain(book: Book, only: Str?, at: Instant, now: Moment, local: Zone) -> Text {
   spec menu = book.menu_at(at.moment)
   claim fails == (menu.is_empty() or (only is some(name) and not menu.has(name)))
   claim if succeeds {
-    result == explanation_lines(book, only, at, local).join("\n")
+    result == explanation_lines(book, only, at, now, local).join("\n")
   }
 
   book.require_menu()
@@ -112,14 +118,14 @@ pub fn explain(book: Book, only: Str?, at: Instant, local: Zone) -> Text {
     fail refuse("the menu has no item named {name}")
   }
 
-  explanation_lines(book, only, at, local).join("\n")
+  explanation_lines(book, only, at, now, local).join("\n")
 }
 
 spec fn states(lines: [Text], name: Str, shown: Listing) -> Bool {
   lines.has("{name} costs {shown.price}") and lines.has("{name} is {availability_text(shown)}")
 }
 
-fn explanation_lines(book: Book, only: Str?, at: Instant, local: Zone) -> List<Text> {
+fn explanation_lines(book: Book, only: Str?, at: Instant, now: Moment, local: Zone) -> List<Text> {
   // Each item that's asked about is given the values that the registers get at that moment.
   claim every name, shown in resolve.listings(book.menu_at(at.moment), book.changes, at) {
     if only is none or only == name { states(result, name, shown) }
@@ -130,6 +136,10 @@ fn explanation_lines(book: Book, only: Str?, at: Instant, local: Zone) -> List<T
     change => not change.hours.include(at) and not change.hours.has_ended(at.moment)
   )
   var lines: List<Text> = ["at {moment_text(at.moment, local)}"]
+  if book.scheduled_at(at.moment) is some(entry) and entry.starts > now {
+    lines.push("going by {scheduled_text(entry, local)}")
+  }
+
   menu = book.menu_at(at.moment)
   for name, item in menu {
     invariant every done, its in menu {

@@ -15,7 +15,7 @@ fn add(edit book: Book, scope: Scope, effect: Effect, starts: Moment? = none) {
 }
 
 fn explanation(book: Book) -> Text {
-  explain(book, "soup", start, Zone.new_utc())
+  explain(book, "soup", start, start.moment, Zone.new_utc())
     .replace("until Fri 1970-01-02 00:00 UTC, by ann", "…")
 }
 

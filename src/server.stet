@@ -129,7 +129,8 @@ fn Server.answer(self, request: Request, is_head_office: Bool) -> Text {
   claim if succeeds and request is :explain(question) {
     last Latest.book returned book
       and last Server.instant(_, question.at) returned at
-      and result == report.explain(book, question.item, at, @local)
+      and last Clock.now returned now
+      and result == report.explain(book, question.item, at, now, @local)
   }
 
   match request {
@@ -143,7 +144,7 @@ fn Server.answer(self, request: Request, is_head_office: Bool) -> Text {
     :changes => report.list_changes(Latest.book(), @instant(none), @local)
     :preview(preview) => report.preview(Latest.book(), @instant(preview.at), @local)
     :explain(question) =>
-      report.explain(Latest.book(), question.item, @instant(question.at), @local)
+      report.explain(Latest.book(), question.item, @instant(question.at), Clock.now(), @local)
   }
 }
 
@@ -187,7 +188,7 @@ fn Server.publish(self, publication: Publication) -> Text {
       "{publication.author} published a {wording.menu_text(publication.menu)}"
     }
 
-    with_details(heading, dropped)
+    with_details(heading, dropped + report.still_to_come(book, starts, @local))
   })
 }
 

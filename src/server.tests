@@ -109,3 +109,74 @@ test "a branch's edit under a clock that's too fast doesn't bring a menu forward
     expect sent() == ["soup 7.50, sandwich 10.00, pie 4.00, -tea"]
   })
 }
+
+test "waiting menus are listed after the changes, until they take over" {
+  with_noon_menu(_ => {
+    expect ask("changes") == "waiting  {noon_menu}"
+    _ = ask("sold-out --item soup --until 06:00 --by bo")
+    expect ask("changes") == """
+      in force  #2 soup sold out, until Fri 2027-01-08 06:00 UTC, by bo
+      waiting   {noon_menu}
+      """
+    wait_until_friday("12:00:00")
+    expect ask("changes") == "no changes"
+  })
+}
+
+test "an explanation says which menu it goes by, while that's still waiting" {
+  with_noon_menu(_ => {
+    expect ask("explain pie --at 12:00").lines()[1..3] == ["going by {noon_menu}", "pie costs 4.00"]
+    expect ask("explain tea --at 11:59").lines()[1] == "tea costs 2.00"
+    expect_refusal("explain pie", "the menu has no item named pie")
+    expect_refusal("explain tea --at 12:00", "the menu has no item named tea")
+    wait_until_friday("12:00:00")
+    expect ask("explain pie {each("", "--at 13:00")}").lines()[1] == "pie costs 4.00"
+  })
+}
+
+test "menus wait in order of time, and after downtime only the last that's due is sent" {
+  with_noon_menu(process => {
+    morning_menu = "#2 menu of 1 item, from Fri 2027-01-08 09:00 UTC, by hq"
+    expect ask("publish soup.csv --from 09:00 --by hq") == """
+      scheduled {morning_menu}
+        dropped: sandwich
+        dropped: tea
+        still to come: {noon_menu}
+      """
+    expect ask("changes") == "waiting  {morning_menu}\nwaiting  {noon_menu}"
+
+    wait_until_friday("08:00:00")
+    process.signal(:kill)
+    wait_until_friday("13:00:00")
+    _ = start_daemon()
+    expect sent() == ["whole: soup 7.50, sandwich 10.00, pie 4.00"]
+  })
+}
+
+test "a later menu's dropped items are those of the menu due just before it" {
+  with_noon_menu(_ => {
+    expect ask("publish menu.csv --from 13:00 --by hq") == """
+      scheduled #2 menu of 3 items, from Fri 2027-01-08 13:00 UTC, by hq
+        dropped: pie
+      """
+  })
+}
+
+test "a plain publish leaves a waiting menu alone, and replaces one that has taken over" {
+  with_noon_menu(process => {
+    from = each("", "--from 21:22", "--from 0s", "--from 2027-01-01T09:00")
+    expect ask("publish menu.csv {from} --by hq")
+      == "hq published a menu of 3 items\n  still to come: {noon_menu}"
+    wait_until_friday("12:00:00")
+    expect sent() == ["soup 7.50, sandwich 10.00, pie 4.00, -tea"]
+
+    // A time that has passed means now, and so is later than noon.
+    wait_until_friday("12:30:00")
+    expect ask("publish menu.csv {each("", "--from 2027-01-08T11:00")} --by hq")
+      == "hq published a menu of 3 items\n  dropped: pie"
+    expect sent() == ["soup 6.50, sandwich 9.00, tea 2.00, -pie"]
+    process.signal(:kill)
+    _ = start_daemon()
+    expect sent() == ["whole: soup 6.50, sandwich 9.00, tea 2.00"]
+  })
+}
