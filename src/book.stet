@@ -102,6 +102,12 @@ pub fn Book.schedule(
   entry
 }
 
+// Returns none if no menu with this id is waiting.
+pub fn Book.cancel_menu(edit self, id: Int, now: Moment) -> ScheduledMenu? {
+  position = try @scheduled.find_where(entry => entry.id == id and entry.starts > now)
+  @scheduled.remove(position)
+}
+
 pub fn Book.require_menu(self) {
   if @base_menu.is_empty() { fail refuse("head office hasn't published a menu yet") }
 }

@@ -36,8 +36,8 @@ type Command =
   | price(price: Price, Terms)  // charge this price
   | sold_out(Terms)             // stop selling
   | available(Terms)            // keep selling, despite a wider or older sold-out
-  | cancel(id: Int, Signed)     // end a change now
-  | changes                     // list the changes that aren't over
+  | cancel(id: Int, Signed)     // end a change now, or remove a waiting menu
+  | changes                     // list the changes that aren't over, and the waiting menus
   | preview(At)                 // print the menu
   | explain(item: Name?, At)    // say why an item, or each item, has its price and availability
   | status                      // say whether the registers are up to date

@@ -83,10 +83,10 @@ spec fn Server.has_added(self, draft: Draft) -> Bool {
 }
 
 spec fn Server.has_canceled(self, cancellation: Cancellation) -> Bool {
-  any Book.cancel(book, _, _) returned _ {
-    book.changes.all(change => change.id != cancellation.id)
-      and store.was_committed(@home.folder, book)
-  }
+  last store.edit_copy returned (book, _)
+    and book.changes.all(change => change.id != cancellation.id)
+    and book.scheduled.all(entry => entry.id != cancellation.id)
+    and store.was_committed(@home.folder, book)
 }
 
 fn Server.answer(self, request: Request, is_head_office: Bool) -> Text {
@@ -139,7 +139,7 @@ fn Server.answer(self, request: Request, is_head_office: Bool) -> Text {
       @publish(publication)
     }
     :add(draft) => @add(draft)
-    :cancel(cancellation) => @cancel(cancellation)
+    :cancel(cancellation) => @cancel(cancellation, is_head_office)
     :status => Progress.text(@local)
     :changes => report.list_changes(Latest.book(), @instant(none), @local)
     :preview(preview) => report.preview(Latest.book(), @instant(preview.at), @local)
@@ -204,11 +204,18 @@ fn Server.add(self, draft: Draft) -> Text {
   })
 }
 
-fn Server.cancel(self, cancellation: Cancellation) -> Text {
+fn Server.cancel(self, cancellation: Cancellation, is_head_office: Bool) -> Text {
   claim if succeeds { @has_canceled(cancellation) }
 
   store.update(@home, (edit book) => {
-    change = book.cancel(cancellation.id, Clock.now())
+    now = Clock.now()
+    if book.cancel_menu(cancellation.id, now) is some(entry) {
+      // A refusal discards this copy of the book.
+      if not is_head_office { fail refuse("only head office's user may cancel a menu") }
+      return "{cancellation.author} canceled {wording.scheduled_text(entry, @local)}"
+    }
+
+    change = book.cancel(cancellation.id, now)
     "{cancellation.author} canceled {wording.change_text(change, @local)}"
   })
 }

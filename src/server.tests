@@ -1,4 +1,5 @@
 // Tests of menus that head office schedules ahead, through the real main.
+import tasks
 import time
 import server/scenarios {
   HostProcess, move_clock, read_file, remove_file, set_disk_fault, wait, write_file,
@@ -32,7 +33,7 @@ fn with_noon_menu(scene: fn(HostProcess)) {
 fn wait_until_friday(time_of_day: Str) {
   moment = time.parse("2027-01-08T{time_of_day}Z") else panic("that's a time")
   move_clock(moment - 7s - Clock.now())
-  wait(7s)
+  _ = tasks.sleep(moment - Clock.now())
 }
 
 fn prices_at(at: Str) -> Text {
@@ -178,5 +179,42 @@ test "a plain publish leaves a waiting menu alone, and replaces one that has tak
     process.signal(:kill)
     _ = start_daemon()
     expect sent() == ["whole: soup 6.50, sandwich 9.00, tea 2.00"]
+  })
+}
+
+test "only head office may schedule or cancel a menu" {
+  with_noon_menu(process => {
+    process.signal(:kill)
+    _ = start_daemon("--head-office-user 4321")
+    saved = read_file("branch/book.json")
+    expect_refusal("cancel 1 --by hq", "only head office's user may cancel a menu")
+    expect_refusal(
+      "publish next.csv --from 13:00 --by hq",
+      "only head office's user may publish the menu",
+    )
+    expect read_file("branch/book.json") == saved and ask("changes") == "waiting  {noon_menu}"
+
+    expect ask("sold-out --all --until 14:00 --by bo").starts_with("added #2")
+    expect ask("cancel 2 --by bo").starts_with("bo canceled #2")
+  })
+}
+
+test "a canceled menu never takes over, even after a restart" {
+  with_noon_menu(process => {
+    expect ask("cancel 1 --by hq") == "hq canceled {noon_menu}"
+    expect process.stderr().contains("hq canceled {noon_menu}\n")
+    process.signal(:kill)
+    _ = start_daemon()
+    expect ask("changes") == "no changes"
+    wait_until_friday("12:00:00")
+    expect sent() == ["whole: soup 6.50, sandwich 9.00, tea 2.00"]
+  })
+}
+
+test "a menu that has taken over can't be canceled" {
+  with_noon_menu(_ => {
+    wait_until_friday("12:00:00")
+    expect_refusal("cancel 1 --by hq", "there's no change 1, or it's already over")
+    expect sent() == ["soup 7.50, sandwich 10.00, pie 4.00, -tea"]
   })
 }
