@@ -127,6 +127,20 @@ spec fn has_time_left(hours: Hours, now: Moment) -> Bool {
   hours.ends is not some(end) or max(now, hours.starts else now) < end
 }
 
+// Returns the moment whose menu a new change is checked against. That's the first between its start
+// and its end at which it covers an item, or else its start.
+pub fn Book.first_covered(self, scope: Scope, hours: Hours, now: Moment) -> Moment {
+  start = max(now, hours.starts else now)
+  if covers_an_item(scope, @menu_at(start)) { return start }
+  first: read ScheduledMenu? = @waiting(start)
+    .first_where(entry => not hours.has_ended(entry.starts) and covers_an_item(scope, entry.menu))
+  first?.starts else start
+}
+
+fn covers_an_item(scope: Scope, menu: Menu) -> Bool {
+  menu.any((name, item) => scope.covers(name, item))
+}
+
 // This also forgets the changes that have ended, so that the book doesn't grow forever.
 pub fn Book.add(
   edit self,
@@ -151,13 +165,14 @@ pub fn Book.add(
   }
 
   // A fair change is never refused.
+  spec stand_in = old @menu_at(@first_covered(scope, hours, now))
   claim succeeds
-    == (is_on_menu(scope, @menu_at(now))
-      and is_in_bounds(effect, scope, @menu_at(now))
+    == (is_on_menu(scope, stand_in)
+      and is_in_bounds(effect, scope, stand_in)
       and has_time_left(hours, now))
 
   @require_menu()
-  menu = @menu_at(now)
+  menu = @menu_at(@first_covered(scope, hours, now))
   check_scope(menu, scope)
   check_price(menu, scope, effect)
   check_hours(hours, now)

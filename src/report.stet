@@ -4,7 +4,7 @@ import zone { Zone }
 import ./book { Book }
 import ./changes { Aspect, Change }
 import ./hours { Instant }
-import ./menu { Item, Menu }
+import ./menu { Item, Menu, ScheduledMenu }
 import ./refusal { refuse }
 import ./resolve { Listing }
 import ./wording { change_text, moment_text, scheduled_text }
@@ -22,7 +22,8 @@ pub fn list_changes(book: Book, now: Instant, local: Zone) -> Text {
 
 // Returns a line for each way in which a new change may do less or more than its author expects.
 pub fn caveats(book: Book, added: Change, now: Moment, local: Zone) -> List<Text> {
-  covered = book.menu_at(now).filter((name, item) => added.scope.covers(name, item))
+  first_covered = book.first_covered(added.scope, added.hours, now)
+  covered = book.menu_at(first_covered).filter((name, item) => added.scope.covers(name, item))
   var lines = List<Text>()
   for name, item in covered {
     if resolve.asked_price(added.effect, item.price) < item.min {
@@ -51,7 +52,22 @@ pub fn caveats(book: Book, added: Change, now: Moment, local: Zone) -> List<Text
     }
   }
 
+  for entry in book.waiting(first_covered) {
+    if not added.hours.has_ended(entry.starts) { lines.extend(held_under(entry, added)) }
+  }
+
   lines
+}
+
+// Returns a line for each price from a new change that a later menu would hold at a bound.
+fn held_under(entry: ScheduledMenu, added: Change) -> List<Text> {
+  entry.menu.filter_map((name, item) => {
+    if not added.scope.covers(name, item) { return none }
+    asked = resolve.asked_price(added.effect, item.price)
+    if item.min <= asked <= item.max { return none }
+    bound = if asked < item.min { "minimum of {item.min}" } else { "maximum of {item.max}" }
+    "{name} is held at head office's {bound}, under menu #{entry.id}"
+  })
 }
 
 // A file that was cut off between rows looks like a shorter menu, so its author has to be told.

@@ -218,3 +218,86 @@ test "a menu that has taken over can't be canceled" {
     expect sent() == ["soup 7.50, sandwich 10.00, pie 4.00, -tea"]
   })
 }
+
+test "a discount that spans a new menu follows it, and its author is warned" {
+  with_noon_menu(_ => {
+    expect ask("discount 20% --category lunch --from 11:30 --until 14:00 --by ann") == """
+      added #2 20% off category lunch, from Fri 2027-01-08 11:30 UTC until Fri 2027-01-08 14:00 UTC, by ann
+        soup is held at head office's minimum of 7.00, under menu #1
+      """
+    expect ask("explain pie --at 12:00").lines()[1..3] == ["going by {noon_menu}", "pie costs 3.20"]
+    for (time_of_day, update) in [
+      ("11:30:00", "soup 5.20, sandwich 7.20"),
+      ("12:00:00", "soup 7.00, sandwich 8.00, pie 3.20, -tea"),
+      ("14:00:00", "soup 7.50, sandwich 10.00, pie 4.00"),
+    ] {
+      wait_until_friday(time_of_day)
+      expect sent() == [update]
+    }
+  })
+}
+
+test "a change is checked against the first menu in its hours on which it covers an item" {
+  with_noon_menu(_ => {
+    for (change, reason) in [
+      ("sold-out --item pie --until 12:00", "the menu has no item named pie"),
+      ("sold-out --item tea --from 12:00 --until 14:00", "the menu has no item named tea"),
+      (
+        "sold-out --category drinks --from 12:00 --days sat",
+        "the menu has no category named drinks",
+      ),
+      ("price 8.50 --item soup --until 14:00", "soup has to cost from 5.00 to 8.00"),
+      ("price 8.50 --item soup --days sat", "soup has to cost from 5.00 to 8.00"),
+      ("price 5.01 --item pie --until 14:00", "pie has to cost from 3.00 to 5.00"),
+    ] {
+      expect_refusal("{change} --by bo", reason)
+    }
+
+    expect ask("price 8.50 --item soup --from 12:00 --until 14:00 --by bo").lines().size == 1
+    expect ask("price 3.50 --item pie --until 14:00 --by bo").lines().size == 1
+    expect ask("price 11.00 --item sandwich --until 14:00 --by bo").lines()[1..]
+      == ["  sandwich is held at head office's maximum of 10.50, under menu #1"]
+    expect prices_at("12:00") == "soup 8.50, sandwich 10.50, pie 3.50"
+  })
+}
+
+test "a reply goes by the menu that stands in, and ends with the later ones in order of time" {
+  with_noon_menu(_ => {
+    _ = ask("discount 0 --all --days sat --by bo")
+    for from in ["16:00", "15:00", "14:00"] { _ = ask("publish next.csv --from {from} --by hq") }
+    _ = ask("publish soup.csv --from 13:00 --by hq")
+    expect ask("discount 50% --item pie --until 16:00 --by ann") == """
+      added #7 50% off pie, until Fri 2027-01-08 16:00 UTC, by ann
+        pie is held at head office's minimum of 3.00
+        during its own hours, it overrides: #2 0.00 off everything, sat 00:00-24:00, by bo
+        pie is held at head office's minimum of 3.00, under menu #5
+        pie is held at head office's minimum of 3.00, under menu #4
+      """
+
+    // A price that's exactly at a bound isn't held there.
+    for price in [3, 5] {
+      expect not ask("price {price} --item pie --until 16:00 --by ann").contains("held")
+    }
+  })
+}
+
+test "a menu and the changes that begin or end at its time make one update" {
+  with_noon_menu(_ => {
+    _ = ask("sold-out --item soup --until 12:00 --by bo")
+    _ = ask("price 3.50 --item pie --from 12:00 --until 14:00 --by bo")
+    _ = sent()
+    wait_until_friday("12:00:00")
+    expect sent() == ["soup 7.50, sandwich 10.00, pie 3.50, -tea"]
+  })
+}
+
+test "a change that was prepared for a canceled menu stays" {
+  with_noon_menu(_ => {
+    _ = ask("price 3.50 --item pie --until 14:00 --by bo")
+    expect ask("cancel 1 --by hq") == "hq canceled {noon_menu}"
+    expect ask("changes") == "in force  #2 pie at 3.50, until Fri 2027-01-08 14:00 UTC, by bo"
+    wait_until_friday("12:00:00")
+    expect sent() == []
+    expect ask("publish next.csv --from 13:00 --by hq").starts_with("scheduled #3 ")
+  })
+}
