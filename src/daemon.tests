@@ -36,6 +36,8 @@ fn explained(options: Str) -> List<Text> {
   })
 }
 
+fn without_menu_wording(line: Str) -> Text { line.cut_text(" menu of ").0 }
+
 fn overridden_in(reply: Str) -> List<Int> {
   reply.lines().filter_map(line => {
     change = try line.strip_prefix("  during its own hours, it overrides: #")
@@ -118,6 +120,7 @@ type Step =
   | add(Offer, Target, Timing)
   | cancel(Few)
   | publish(Edition, Lineup)
+  | schedule(Edition, Lineup, Few)
   | pass(Few)
   | next_day
   | restart
@@ -127,10 +130,13 @@ type Steps = List<Step> where it.size <= 14
 
 data Entry { id: Int, offer: Offer, target: Target, timing: Timing, made: Int }
 
+data Planned { id: Int, edition: Edition, lineup: Lineup }
+
 data Model {
   place: Place,
   edition: Edition = :usual,
   lineup: Lineup = :usual,
+  planned: Map<Int, Planned> = Map(),  // by the hour at which each takes over
   entries: List<Entry> = [],
   last_id: Int = 0,
   hour: Int = 9,
@@ -153,6 +159,24 @@ fn Entry.applies(self, hour: Int, place: Place) -> Bool {
 
 fn Entry.is_over(self, hour: Int) -> Bool {
   @timing is :once(delay, length) and hour > @made + delay + length
+}
+
+// Lets the hours pass one by one, with each planned menu taking over at its own.
+fn Model.as_of(self, hour: Int) -> Model {
+  var later = copy self
+  while later.hour < hour {
+    later.hour += 1
+    if later.planned.swap_remove(later.hour) is some(due) {
+      (later.edition, later.lineup) = (due.edition, due.lineup)
+    }
+  }
+
+  later
+}
+
+// Returns the menus that are planned for these hours, including both, in order of time.
+fn Model.planned_for(self, first: Int, last: Int = Int.max_value()) -> List<Planned> {
+  @planned.keys().sorted().filter(hour => first <= hour <= last).map(hour => @planned[hour])
 }
 
 // A dish's values, with the price before the bounds, and the changes that were painted on it.
@@ -227,9 +251,9 @@ fn Model.verdicts(self, dish: Dish, hour: Int, is_price: Bool, of_winner: Str) -
   lines + waiting.map(entry => "#{entry.id} outside its hours")
 }
 
-fn Model.publish(edit self, edition: Edition, lineup: Lineup) {
-  dropped = @lineup.dishes().filter(dish => not lineup.dishes().has(dish))
-  (@edition, @lineup) = (edition, lineup)
+fn Model.publish(edit self, edition: Edition, lineup: Lineup, delay: Int = 0) {
+  due = @hour + delay
+  dropped = @as_of(due).lineup.dishes().filter(dish => not lineup.dishes().has(dish))
   rows = lineup.dishes().map(dish => {
     category = if lineup.lunch.has(dish) { "lunch" } else { "drinks" }
     prices = [edition.price + Int(dish), edition.min, edition.max].map(dollars).join(",")
@@ -237,8 +261,32 @@ fn Model.publish(edit self, edition: Edition, lineup: Lineup) {
   })
 
   write_file("menu.csv", "item,category,price,min,max,available\n{rows.join("")}")
-  details = ask("publish menu.csv --by hq").lines()[1..].map(line => Text(line))
-  expect details == dropped.map(dish => "  dropped: {dish.name}")
+  from = if delay > 0 { "--from {@place.time_text(due)}" } else { "" }
+  command = "publish menu.csv {from} --by hq"
+  if @planned.get(due) is some(first) {
+    branch.expect_refusal(command, "menu #{first.id} is already scheduled for that time")
+    return
+  }
+
+  expect ask(command).lines()[1..].map(without_menu_wording)
+    == dropped.map(dish => "  dropped: {dish.name}")
+      + @planned_for(due + 1).map(later => "  still to come: #{later.id}")
+  if delay > 0 {
+    @last_id += 1
+    @planned[due] = Planned { id: @last_id, edition, lineup }
+  } else {
+    (@edition, @lineup) = (edition, lineup)
+  }
+}
+
+fn held_lines(offer: Offer, target: Target, edition: Edition, lineup: Lineup) -> List<Text> {
+  lineup.dishes_in(target).filter_map(dish => {
+    entry = Entry { id: 1, offer, target, timing: :once(0, 0), made: 0 }
+    alone = Model { place: :utc, edition, lineup, entries: [entry] }.paint(dish, 0)
+    if dollars(alone.asked) == alone.price { return none }
+    bound = if alone.price == dollars(edition.min) { "minimum" } else { "maximum" }
+    "  {dish.name} is held at head office's {bound} of {alone.price}"
+  })
 }
 
 // Returns the ids of the changes that a new one would be painted over, on any dish.
@@ -258,12 +306,29 @@ fn Model.add(edit self, offer: Offer, target: Target, timing: Timing) {
     :nights => "--hours 15:00-10:00"
   }
 
-  is_allowed = not @lineup.dishes_in(target).is_empty()
-    and (offer is not :six_dollars or @edition.min <= 600 <= @edition.max)
+  // No menu is planned as much as a day ahead.
+  (first, last) = match timing {
+    :once(delay, length) => (@hour + delay, @hour + delay + length)
+    :lunches | :nights => (@hour, @hour + 24)
+  }
+
+  var then = @as_of(first)
+  while then.lineup.dishes_in(target).is_empty() and then.hour < last {
+    then = then.as_of(then.hour + 1)
+  }
+
+  is_allowed = not then.lineup.dishes_in(target).is_empty()
+    and (offer is not :six_dollars or then.edition.min <= 600 <= then.edition.max)
   result = run_command("{offer.command} {target.option} {when} --by ann")
   expect result.exit_code == if is_allowed { 0 } else { 1 }
   if is_allowed {
-    expect overridden_in(result.stdout) == @painted_over(offer, target)
+    expect overridden_in(result.stdout) == then.painted_over(offer, target)
+    warnings = @planned_for(then.hour + 1, last).flat_map(
+      later => held_lines(offer, target, later.edition, later.lineup)
+        .map(line => "{line}, under menu #{later.id}")
+    )
+    expect result.stdout.lines().filter(line => line.contains(" is held ")).map(line => Text(line))
+      == held_lines(offer, target, then.edition, then.lineup) + warnings
     @last_id += 1
     @entries.push(Entry { id: @last_id, offer, target, timing, made: @hour })
   }
@@ -271,12 +336,14 @@ fn Model.add(edit self, offer: Offer, target: Target, timing: Timing) {
 
 fn Model.cancel(edit self, id: Int) {
   exists = @entries.any(entry => entry.id == id and not entry.is_over(@hour))
+    or @planned.any((_, menu) => menu.id == id)
   expect run_command("cancel {id} --by ann").exit_code == if exists { 0 } else { 1 }
   @entries.retain(entry => entry.id != id)
+  @planned.retain((_, menu) => menu.id != id)
 }
 
 fn Model.pass(edit self, hours: Int) {
-  @hour += hours
+  self = @as_of(@hour + hours)
   move_clock(1h * hours)
   wait(6s)
 }
@@ -292,8 +359,11 @@ fn Model.check(self) {
   // The second of these reaches the weekend.
   for later in [@hour + 2, @hour + 2 + 5 * 24] {
     at = "--at {@place.time_text(later)}"
-    expect previewed(at) == @menu_at(later)
-    expect explained(at) == @lineup.dishes().flat_map(dish => @explanation(dish, later))
+    then = @as_of(later)
+    going_by = @planned_for(@hour, later).last_items(1).map(menu => "going by #{menu.id}")
+    expect previewed(at) == then.menu_at(later)
+    expect explained(at).map(without_menu_wording)
+      == going_by + then.lineup.dishes().flat_map(dish => then.explanation(dish, later))
   }
 }
 
@@ -306,6 +376,7 @@ fn compare_with_model(place: Place, steps: [Step]) {
         :add(offer, target, timing) => model.add(offer, target, timing)
         :cancel(index) => model.cancel(index + 1)
         :publish(edition, lineup) => model.publish(edition, lineup)
+        :schedule(edition, lineup, delay) => model.publish(edition, lineup, delay + 1)
         :pass(hours) => model.pass(hours + 1)
         :next_day => model.pass(24)
         :restart => {
@@ -349,6 +420,29 @@ test "a busy day agrees with the model, in each place and with each lineup" {
     :restart,
     :publish(:dear, :usual),
     :pass(0),
+  ])
+}
+
+// Nor do they often add changes while several menus are waiting.
+test "a day of scheduled menus agrees with the model, in each place and with each lineup" {
+  compare_with_model(each(Place.all), [
+    :publish(:usual, :no_lunch),
+    :pass(1),
+    :schedule(:dear, :pie_added, 3),
+    :schedule(:usual, each(Lineup.all), 0),
+    :schedule(:cheap, :soup_and_tea_swapped, 2),
+    :schedule(:dear, :soup_dropped, 1),
+    :schedule(:usual, :usual, 1),
+    :add(:a_third_off, :lunch, :nights),
+    :add(:six_dollars, :lunch, :once(0, 3)),
+    :add(:a_dollar_off, :soup, :once(2, 2)),
+    :pass(0),
+    :cancel(1),
+    :cancel(3),
+    :publish(:cheap, :usual),
+    :restart,
+    :schedule(:usual, :usual, 1),
+    :outage,
   ])
 }
 
