@@ -467,6 +467,27 @@ test "clients that act at once each get their own change, and none is lost" {
   })
 }
 
+test "of clients that schedule at once, only one gets each moment, and no edit is lost" {
+  on_machine(() => {
+    _ = open_branch()
+    _ = ask("publish menu.csv --from 11:00 --by hq")
+    commands: List<Text> = [
+      "publish menu.csv --from 12:00 --by ann",
+      "publish menu.csv --from 12:00 --by bo",
+      "publish menu.csv --from 10:00 --by cy",
+      "sold-out --item soup --until 12:00 --by di",
+      "cancel 1 --by hq",
+    ]
+
+    codes = simulate(only: [], () => tasks.map(commands, command => run_command(command).exit_code))
+    expect codes == [0, 1, 0, 0, 0] or codes == [1, 0, 0, 0, 0]
+    listed = ask("changes")
+    expect listed.lines().map(line => Text(line.cut_text(", by ").1 else line))
+      == ["di", "cy", if codes[0] == 0 { "ann" } else { "bo" }]
+    for id in 2..=4 { expect listed.count("#{id} ") == 1 }
+  })
+}
+
 test "whatever fails, a confirmed change is kept, and the registers end up showing the menu" {
   on_machine(() => {
     process = open_branch()
@@ -516,6 +537,29 @@ test "whatever fails, a confirmed menu or cancellation is kept, and an unconfirm
     _ = start_daemon()
     expect previewed() == edited or (result.exit_code != 0 and previewed() == unedited)
     expect registers_show() == previewed()
+  })
+}
+
+test "whatever fails, scheduling or canceling a menu is kept if it's confirmed, and is all or nothing" {
+  (command, tea) = each(
+    ("cancel 1 --by hq", "tea 2.00 available"),
+    ("publish later.csv --from 11:00 --by hq", "tea 3.00 available"),
+  )
+  on_machine(() => {
+    _ = open_branch()
+    write_file("next.csv", menu_csv.replace("drinks,2.00", "drinks,2.50"))
+    write_file("later.csv", menu_csv.replace("drinks,2.00", "drinks,3.00"))
+    _ = ask("publish next.csv --from 10:00 --by hq")
+    result = simulate(() => run_command(command))
+    expect result.exit_code != 1
+
+    power_loss()
+    _ = start_daemon()
+    expect registers_show().has("tea 2.00 available")
+    move_clock(2h)
+    wait(6s)
+    expect registers_show().has(tea)
+      or (result.exit_code != 0 and registers_show().has("tea 2.50 available"))
   })
 }
 

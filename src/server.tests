@@ -301,3 +301,39 @@ test "a change that was prepared for a canceled menu stays" {
     expect ask("publish next.csv --from 13:00 --by hq").starts_with("scheduled #3 ")
   })
 }
+
+test "after a save fails, a menu is logged as scheduled or canceled only if that took effect" {
+  (command, description) = each(
+    ("publish soup.csv --from 13:00 --by hq", "scheduled #2 menu of 1 item"),
+    ("cancel 1 --by hq", "hq canceled #1 menu of 3 items"),
+  )
+
+  // The file is replaced between a save's two syncs.
+  (good_syncs, is_replaced) = each((0, false), (1, true))
+  with_noon_menu(process => {
+    scenarios.main_host().edit_disk(disk => disk.syncs_before_failure = good_syncs)
+    expect scenarios.run_command(command).exit_code == 3
+    expect (ask("changes") != "waiting  {noon_menu}") == is_replaced
+    expect process.stderr().contains(description) == is_replaced
+  })
+}
+
+test "a book whose menus share an id or a moment, or are out of order, is damaged" {
+  (good, bad) = each(
+    (`"id":2`, `"id":1`),
+    (`"id":2`, `"id":3`),
+    (`"id":2`, `"id":4`),
+    ("T13:00", "T12:00"),
+    ("T13:00", "T11:00"),
+  )
+  with_noon_menu(process => {
+    _ = ask("publish soup.csv --from 13:00 --by hq")
+    _ = ask("sold-out --item soup --until 1h --by bo")
+    process.signal(:kill)
+
+    saved = read_file("branch/book.json") else panic("the book was saved")
+    write_file("branch/book.json", saved.replace(good, bad))
+    restarted = scenarios.start_command("serve --run till")
+    expect restarted.wait_for_exit(1s) == 3 and restarted.stderr().contains("book.json is damaged")
+  })
+}

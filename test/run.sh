@@ -87,6 +87,18 @@ if "$PROGRAM" serve --run ./till; then echo "a second daemon started"; exit 1; f
 kill -TERM $daemon
 wait $daemon
 
+# A scheduled menu outlasts the daemon that was told of it, and takes over by the clock.
+start_daemon
+sed s/tea/coffee/ menu.csv > next.csv
+"$PROGRAM" publish next.csv --from 3s --by hq
+"$PROGRAM" publish menu.csv --from 1h --by hq
+kill -KILL $daemon
+wait $daemon || true
+start_daemon
+wait_for grep -q coffee updates
+kill -TERM $daemon
+wait $daemon
+
 # The kernel says who is calling, whatever the request's author is.
 "$PROGRAM" serve --run ./till --head-office-user $(($(id -u) + 1)) &
 daemon=$!
@@ -94,12 +106,14 @@ wait_for "$PROGRAM" status
 cp branch/book.json book.before
 sed -i s/7.00,5.00/4.00,1.00/ menu.csv
 "$PROGRAM" publish menu.csv --by hq 2>&1 | grep -q "only head office's user"
+"$PROGRAM" publish menu.csv --from 2h --by hq 2>&1 | grep -q "only head office's user"
+"$PROGRAM" cancel 5 --by hq 2>&1 | grep -q "only head office's user"
 cmp branch/book.json book.before
 
 # That user can still add and cancel changes, under the menu and the bounds as they were.
 "$PROGRAM" discount 50% --item soup --until 1h --by ann
 wait_for last_update_is '{"whole_menu":false,"set":{"soup":{"price":5.00,"available":true}},"remove":[]}'
-"$PROGRAM" cancel 4 --by ann
+"$PROGRAM" cancel 6 --by ann
 wait_for last_update_is '{"whole_menu":false,"set":{"soup":{"price":7.00,"available":true}},"remove":[]}'
 kill -TERM $daemon
 wait $daemon

@@ -42,11 +42,11 @@ def ask(request):
         return json.loads(client.makefile().readline())
 
 
-def publish(count):
+def publish(count, *options):
     with open("menu.csv", "w") as file:
         file.write("item,category,price,min,max,available\n")
         file.writelines(f"dish {n},group {n % 50},10.00,9.00,12.00,yes\n" for n in range(count))
-    return run("publish", "menu.csv", "--by", "hq")
+    return run("publish", "menu.csv", *options, "--by", "hq")
 
 
 def last_update():
@@ -103,6 +103,18 @@ def check_largest_menu():
         assert [line for line in file if line.startswith("  dropped: ")] == dropped
 
 
+def check_largest_scheduled_menu():
+    assert publish(ITEMS, "--from", "2h").stdout.startswith(f"scheduled #203 menu of {ITEMS:,} items")
+    assert output_of("preview", "--at", "3h").count("\n") == ITEMS + 1
+    reply = output_of("discount", "50%", "--all", "--until", "3h", "--by", "ann")
+    assert reply.count("minimum of 9.00, under menu #203\n") == ITEMS
+
+    item = {"category": "lunch", "price": 6, "min": 5, "max": 8, "available": True}
+    reply = ask({"do": "publish", "menu": {"soup": item}, "from": "4h", "author": "hq"})["done"]
+    assert reply.startswith("scheduled #205 ") and reply.count("dropped: ") == ITEMS
+    assert output_of("cancel", "203", "--by", "hq").startswith("hq canceled #203 ")
+
+
 with open("till", "w") as till:
     till.write("#!/bin/sh\ncat > update.new && mv update.new update\n")
 os.chmod("till", 0o755)
@@ -115,6 +127,7 @@ try:
     check_bad_clients()
     check_many_clients()
     check_largest_menu()
+    check_largest_scheduled_menu()
 finally:
     daemon.terminate()
     daemon.wait()
