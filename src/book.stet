@@ -49,8 +49,16 @@ pub spec fn Book.has_same_menus(self, other: Book) -> Bool {
   identical(@base_menu, other.base_menu) and identical(@scheduled, other.scheduled)
 }
 
+// Whether no menu takes over after `start`, up to and including `end`.
+spec fn Book.has_no_takeover(self, start: Moment, end: Moment) -> Bool {
+  every entry in @scheduled { not (start < entry.starts <= end) }
+}
+
 // Counts the scheduled menus whose time has come by `moment`.
 fn Book.count_due(self, moment: Moment) -> Size {
+  claim result <= @scheduled.size
+  claim every at, entry in @scheduled { (at < result) == (entry.starts <= moment) }
+
   @scheduled.find_where(entry => entry.starts > moment) else @scheduled.size
 }
 
@@ -61,16 +69,39 @@ pub fn Book.scheduled_at(self, moment: Moment) -> read ScheduledMenu? {
 
 // Returns head office's menu as of `moment`.
 pub fn Book.menu_at(self, moment: Moment) -> read Menu {
+  // It's the one whose time came last, and so is never one whose time is still to come.
+  claim if every entry in @scheduled { moment < entry.starts } { identical(result, @base_menu) }
+  claim every entry in @scheduled {
+    if entry.starts <= moment and @has_no_takeover(entry.starts, moment) {
+      identical(result, entry.menu)
+    }
+  }
+
+  claim result.is_empty() == @base_menu.is_empty()
+
   if @scheduled_at(moment) is some(entry) { entry.menu } else { @base_menu }
 }
 
 // Returns the menus that are still to come at `moment`, in order of time.
 pub fn Book.waiting(self, moment: Moment) -> [ScheduledMenu] { @scheduled[@count_due(moment)..] }
 
+// Whether `menu` is due from `starts` until the next takeover, and the rest of the future is as it
+// was.
+pub spec fn Book.has_gained(self, was: Book, menu: Menu, starts: Moment, now: Moment) -> Bool {
+  every moment: Moment {
+    if starts <= moment and was.has_no_takeover(starts, moment) {
+      identical(@menu_at(moment), menu)
+    } else {
+      moment < now or identical(@menu_at(moment), was.menu_at(moment))
+    }
+  }
+}
+
 pub fn Book.publish(edit self, take menu: Menu, now: Moment) {
   claim @changes == old @changes
   claim fails == (old menu).is_empty()
   claim if succeeds { identical(@menu_at(now), old menu) } else { identical(self, old self) }
+  claim if succeeds { @has_gained(old self, old menu, now, now) }
 
   check_items(menu)
   due = @count_due(now)
@@ -88,6 +119,15 @@ pub fn Book.schedule(
 ) -> ScheduledMenu {
   require starts > now
 
+  claim @changes == old @changes
+  claim fails
+    == ((old menu).is_empty()
+      or (old @base_menu).is_empty()
+      or any entry in old @scheduled { entry.starts == starts })
+  claim if succeeds { identical(@menu_at(starts), old menu) } else { identical(self, old self) }
+  claim if succeeds { @has_gained(old self, old menu, starts, now) }
+  claim if succeeds { result.id == @last_id and @last_id == old @last_id + 1 }
+
   check_items(menu)
   @require_menu()
   if @scheduled.first_where(entry => entry.starts == starts) is some(first) {
@@ -104,6 +144,18 @@ pub fn Book.schedule(
 
 // Returns none if no menu with this id is waiting.
 pub fn Book.cancel_menu(edit self, id: Int, now: Moment) -> ScheduledMenu? {
+  claim @changes == old @changes and identical(@base_menu, old @base_menu)
+  claim (result is not none)
+    == any entry in old @scheduled { entry.id == id and entry.starts > now }
+  claim if result is none {
+    identical(self, old self)
+  } else {
+    identical(@scheduled, (old @scheduled).filter(entry => entry.id != id))
+  }
+
+  // A cancellation never brings back an older menu.
+  claim identical(@menu_at(now), old @menu_at(now))
+
   position = try @scheduled.find_where(entry => entry.id == id and entry.starts > now)
   @scheduled.remove(position)
 }
@@ -130,6 +182,15 @@ spec fn has_time_left(hours: Hours, now: Moment) -> Bool {
 // Returns the moment whose menu a new change is checked against. That's the first between its start
 // and its end at which it covers an item, or else its start.
 pub fn Book.first_covered(self, scope: Scope, hours: Hours, now: Moment) -> Moment {
+  spec from = max(now, hours.starts else now)
+  claim result == from
+    or (result > from and not hours.has_ended(result) and is_on_menu(scope, @menu_at(result)))
+  claim every moment: Moment {
+    if from <= moment and not hours.has_ended(moment) and is_on_menu(scope, @menu_at(moment)) {
+      result <= moment and is_on_menu(scope, @menu_at(result))
+    }
+  }
+
   start = max(now, hours.starts else now)
   if covers_an_item(scope, @menu_at(start)) { return start }
   first: read ScheduledMenu? = @waiting(start)

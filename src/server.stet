@@ -109,6 +109,19 @@ fn Server.answer(self, request: Request, is_head_office: Bool) -> Text {
     }
   }
 
+  // Only a publish alters the menu in force, and no other request loses a menu that it doesn't
+  // cancel.
+  claim before store.commit(_, book, _) {
+    request is :publish(_)
+      or (last Latest.book returned was
+        and last Clock.now returned now
+        and identical(book.menu_at(now), was.menu_at(now))
+        and every entry in was.scheduled {
+          book.scheduled.has(entry)
+            or (request is :cancel(cancellation) and cancellation.id == entry.id)
+        })
+  }
+
   // Whether or not the request succeeds, an edit is logged once if it takes effect, or else never.
   claim store.log_edit.calls.size <= 1
   claim after Latest.replace(_) returned _ { store.log_edit called }
@@ -170,11 +183,24 @@ fn Server.instant(self, at: Str?) -> Instant {
 
 // Returns when a menu that's published now takes over.
 fn Server.start_of(self, from: Str?, now: Moment) -> Moment {
+  claim if from is none { succeeds and result == now }
+  claim if succeeds and from is some(text) {
+    last schedule.read_from(text, now, @local) returned asked and result == max(now, asked)
+  }
+
   if from is some(text) { max(now, schedule.read_from(text, now, @local)) } else { now }
 }
 
 fn Server.publish(self, publication: Publication) -> Text {
   claim if succeeds { @has_published(publication) }
+
+  // The menu takes over no sooner than was asked, and displaces none that's due later.
+  claim before store.commit(_, book, _) {
+    last Latest.book returned was
+      and last Clock.now returned now
+      and last Server.start_of(_, publication.from, now) returned starts
+      and book.has_gained(was, publication.menu, starts, now)
+  }
 
   store.update(@home, (edit book) => {
     now = Clock.now()

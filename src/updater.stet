@@ -96,6 +96,11 @@ fn Updater.round(edit self, watch: tasks.Watch) {
 
 // Returns when a change may next begin or end, or a menu takes over if that's sooner.
 fn next_boundary(book: Book, now: Moment, local: Zone) -> Moment {
+  claim now + 1us <= result <= resolve.next_boundary(book.changes, now, local)
+  claim every later: Moment {
+    if now <= later < result { identical(book.menu_at(later), book.menu_at(now)) }
+  }
+
   boundary = resolve.next_boundary(book.changes, now, local)
   min(boundary, book.waiting(now).first()?.starts else boundary)
 }
