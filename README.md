@@ -1,5 +1,5 @@
 # Temporary Menu Changes
-A Linux daemon that layers a branch's timed price and availability changes over head office's menu. It sleeps until a change begins or ends, works the menu out afresh, and sends the differences to a command that updates the registers.
+A Linux daemon that layers a branch's timed price and availability changes over head office's menu. It sleeps until a change begins or ends or a scheduled menu is due, works the menu out afresh, and sends the differences to a command that updates the registers.
 
 ## Try it
 Build it with `stet build`, and copy tmp/main into your PATH as `menu`. Then, in an empty folder:
@@ -33,11 +33,12 @@ kill $!
 |-|-|
 | `serve --run PROGRAM` | Runs the daemon until SIGTERM, SIGINT or SIGHUP, and logs to standard error |
 | `publish FILE` | Replaces head office's menu, at once, and names each item that it drops. The branch's changes stay |
+| `publish FILE --from TIME` | Checks the file now, and keeps the menu waiting until that time |
 | `discount 20%`, `discount 1.50` | Takes that off head office's price |
 | `price 5.95` | Charges that price, which has to be within the bounds |
 | `sold-out`, `available` | Stops selling, or makes an exception to a wider or older `sold-out` |
-| `cancel ID` | Ends a change now |
-| `changes` | Lists the changes that aren't over |
+| `cancel ID` | Ends a change now, or removes a waiting menu |
+| `changes` | Lists the changes that aren't over, and then the waiting menus |
 | `preview`, `explain [ITEM]` | Prints the menu, or the reasons for it, for now or `--at TIME` |
 | `status` | Says whether the registers are up to date |
 
@@ -52,6 +53,19 @@ A change has a scope and hours:
 
 Price and availability are decided separately. For each, the narrowest scope that's in force wins, and then the newest change. The price is then held within head office's present `min` and `max`. The reply to a new change names the changes that beat it, and those that it overrides. NOTES.md has the finer rules.
 
+## Scheduling a menu
+Head office can have any number of menus waiting, each for a moment of its own:
+
+    $ menu publish next.csv --from 12:00 --by hq
+    scheduled #1 menu of 3 items, from Fri 2027-01-08 12:00 UTC, by hq
+      dropped: tea
+
+At its time, a menu replaces the whole of the one before, even one that was published after it was scheduled. So check the `still to come:` lines in the reply to `publish`, and cancel any that's out of date.
+
+`preview` and `explain` go by the menu due at the moment asked about, and a branch can prepare a change for an item that's still to come. A new change is checked against the first menu in its hours on which it covers an item, and its author is warned where a later one would hold its price at a bound.
+
+Every edit saves all the waiting menus. With twenty of 150,000 items each, that takes about half a second. A discount that all of them hold at the minimum gets 3 million warnings, which take 3 seconds and 2 GB. An earlier version of this program ignores scheduled menus, even one that has taken over, so publish again if you go back to one.
+
 ## The register command
 It's run with no arguments, one run at a time, and reads one line of JSON:
 
@@ -62,34 +76,34 @@ Once the registers have that, it should exit with 0. It should ignore a line tha
 If the command fails, or runs for longer than `serve --timeout` (30s), it's tried again within 30 seconds, with the values of that moment. Any process that it leaves behind is killed, and that run counts as failed.
 
 ## The socket
-The daemon's folder holds `socket`, `lock` and `book.json`, and nobody else should be able to write in it. Stop the daemon before you move the folder or restore it from a backup. The daemon's user and group may use the socket, if they can enter the folder. The daemon makes a missing folder with mode 750, less its umask. Only head office's user may publish, which is the daemon's own unless you pass `serve --head-office-user UID`.
+The daemon's folder holds `socket`, `lock` and `book.json`, and nobody else should be able to write in it. Stop the daemon before you move the folder or restore it from a backup. The daemon's user and group may use the socket, if they can enter the folder. The daemon makes a missing folder with mode 750, less its umask. Only head office's user may publish, schedule or cancel a menu. That user is the daemon's own unless you pass `serve --head-office-user UID`.
 
-Other programs can send a line of JSON on each connection, and get back a line with `done`, `refused` or `failed`. src/protocol.stet has all the requests.
+Other programs can send a line of JSON on each connection, and get back a line with `done`, `refused` or `failed`. src/protocol.stet has all the requests. To schedule a menu, give `publish` a `"from"`.
 
     {"do":"add","scope":{"item":"soup"},"effect":"sold_out","when":{"until":"06:00"},"author":"bo"}
 
 ## What's proved, and where each proof stops
 The numbers are those of the rules in NOTES.md.
 
-1. **Bounds.** Every price that's handed to the register command is within the bounds of the menu that it was worked out from. A discount is taken off head office's price, right to the cent, and is then held within the bounds. It never goes above that price, though it can replace a deeper discount.
+1. **Bounds.** Every price that's handed to the register command is within the bounds of the menu that was in force when it was worked out. A discount is taken off head office's price, right to the cent, and is then held within the bounds. It never goes above that price, though it can replace a deeper discount.
 
    *Only tested:* reading the CSV and the command line.
-2. **Where a value comes from.** An item's price and its availability each come from the highest-ranking change in force that's for that item, its category or the whole menu, or from head office if there's none. A new change has the scope, effect and author that were asked for, and the hours that were read from the request, and no other appears with it. Once its hours are read, the book refuses it only if it covers no item, names a price outside the bounds, or has no time left.
+2. **Where a value comes from.** An item's price and its availability each come from the highest-ranking change in force that's for that item, its category or the whole menu, or from head office if there's none. A new change has the scope, effect and author that were asked for, and the hours that were read from the request, and no other appears with it. Once its hours are read, the book refuses it only if it covers no item, names a price outside the bounds, or has no time left. That goes by the first menu between its start and its end on which it covers an item.
 
    *Only tested:* reading times and hours, and refusing a window that never comes round.
-3. **Hours.** A change has no effect outside its hours. Each update is worked out from a fresh look at the book and the clock. The daemon then asks for no sleep that would pass the start or end of a change, even when summer time begins or ends, and none of over 5 seconds.
+3. **Hours.** A change has no effect outside its hours. Each update is worked out from a fresh look at the book and the clock. The daemon then asks for no sleep that would pass a menu's time or the start or end of a change, even when summer time begins or ends, and none of over 5 seconds.
 
    *Only tested:* which weekday and time of day a moment is, that a sleep ends on time, and that an edit ends it early. A boundary that passes while the register command is running waits for that run to end.
 4. **The registers.** Once there's a menu, an update succeeds only if the command exited with 0, or there was nothing to send. Whatever the daemon's record said that the registers might be showing, they then show exactly the present menu. After a failure, the record allows for any part having been applied. The whole menu is sent until it's first accepted, and after that, nothing that the registers are known to have. This assumes that the command does as it's told, and that nothing else changes the registers, such as a daemon in another folder.
 
    *Only tested:* that the daemon keeps trying, within 30 seconds, that its record is left alone between updates, and `status`.
-5. **Confirmed edits.** A publish, an add or a cancel is confirmed only after a book that has it was saved to book.json, and the daemon has turned to that same book. No edit drops a change that hasn't ended, except the one that it cancels. A daemon that reads those bytes at its start goes by that book. A book's ids all differ, and no edit frees one for reuse.
+5. **Confirmed edits.** A publish, for now or later, an add or a cancel is confirmed only after a book that has it was saved to book.json, and the daemon has turned to that same book. No edit drops a change that hasn't ended, except the one that it cancels. A daemon that reads those bytes at its start goes by that book. A book's ids all differ, and no edit frees one for reuse.
 
    *Only tested:* that the saved file survives a crash or a power cut, and that clients who edit at once take turns. The proofs are about one request at a time.
 6. **Previews and explanations.** Each states, for every item that was asked about, the price and availability that the registers would get from the daemon's present book at that moment.
 
-   *Only tested:* reading `--at`, the layout, the reasons that an explanation gives and that it says nothing more, and that both use the same time zone as the updates.
-7. **Head office.** No request alters head office's menu unless the kernel says that it came from head office's user. No item that head office has withdrawn is sent as available.
+   *Only tested:* reading `--at`, the layout, an explanation's `going by` line, the reasons that it gives and that it says nothing more, and that both use the same time zone as the updates.
+7. **Head office.** No request alters head office's menu, or any that's scheduled, unless the kernel says that it came from head office's user. No item that head office has withdrawn is sent as available.
 
    *Only tested:* the modes of the socket and book.json, and that another user can still add and cancel changes. Those tests run as one user, and name a different one as head office.
 8. **Options.** That a repeated option is refused is only tested.
@@ -97,13 +111,16 @@ The numbers are those of the rules in NOTES.md.
 
    *Only tested:* what the summary and the log's lines say, including the changes that are overridden and the items that are dropped. A daemon that's stopped during a save may not log that edit.
 10. **Earlier books.** That an earlier version's book.json opens, and gives the same menu, is only tested.
+11. **Which menu.** Updates, previews and explanations go by the book's menu whose time came last, and never by one that's due after their moment. A publish makes its menu the one that's due from its time until the next waiting menu's, and changes no other moment from now on. No other request alters the menu in force, or loses a scheduled one that it doesn't cancel. The book refuses to schedule a menu only if it's empty, its moment is taken, or none is in force. Each edit is judged by the clock as it was read before the save.
+
+    *Only tested:* reading `--from`, restarts, the list of waiting menus, and the `dropped:`, `still to come:` and `under menu` lines.
 
 Before each save and each update, the daemon is proved to check that its folder is still its own. That the check spots a replaced folder is only tested.
 
 The proofs don't rule out a panic. The socket's limits, decoding requests and printing replies are only tested too.
 
 ## What's checked at run time
-Head office's prices are checked against their own bounds, as they arrive and when they're loaded. The changes' ids are checked when they're loaded.
+Head office's prices are checked against their own bounds, as they arrive and when they're loaded. The ids, and the order of the scheduled menus, are checked when they're loaded.
 
 ## The tests
-The whole daemon's updates, previews and explanations, and the overridden changes and dropped items that it reports, are compared with a plain model's. That runs in five time zones, two of which change their clocks, while head office reprices, drops, adds and moves items. `--from`, `--until` and `--at` are compared with another model around nine real changes of the clocks. Other tests have several clients act at once, and simulate crashes, power cuts and disk faults during each kind of edit. The scripts in test/ use a real socket, processes and signals, a folder that's replaced while in use, and a menu of 150,000 items.
+The whole daemon's updates, previews and explanations, and the overridden changes, held prices and dropped items that it reports, are compared with a plain model's. That runs in five time zones, two of which change their clocks, while head office reprices, drops, adds and moves items, at once or in menus that it schedules and cancels. `--from`, `--until` and `--at` are compared with another model around nine real changes of the clocks. Other tests have several clients act at once, and simulate crashes, power cuts and disk faults during each kind of edit. The scripts in test/ use a real socket, processes and signals, a folder that's replaced while in use, and a menu of 150,000 items.
