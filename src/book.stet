@@ -160,6 +160,24 @@ pub fn Book.cancel_menu(edit self, id: Int, now: Moment) -> ScheduledMenu? {
   @scheduled.remove(position)
 }
 
+pub spec fn Book.never_offers(self, name: Name) -> Bool {
+  every moment: Moment {
+    @menu_at(moment).get(name) is not some(item) or not item.is_available
+  }
+}
+
+// This marks every menu, so that neither a waiting one nor a clock that's set back undoes a recall.
+pub fn Book.withdraw(edit self, name: Name, now: Moment) {
+  @require_menu()
+  check_scope(@menu_at(now), :item(name))
+  mark_withdrawn(edit @base_menu, name)
+  for edit entry in @scheduled { mark_withdrawn(edit entry.menu, name) }
+}
+
+fn mark_withdrawn(edit menu: Menu, name: Name) {
+  if edit menu.get(name) is some(item) { item.is_available = false }
+}
+
 pub fn Book.require_menu(self) {
   if @base_menu.is_empty() { fail refuse("head office hasn't published a menu yet") }
 }

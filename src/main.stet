@@ -7,7 +7,7 @@ import ./changes { Effect, Hundredths, Percent, Scope }
 import ./client
 import ./daemon
 import ./menu { Money, Name, Price }
-import ./protocol { Cancellation, Draft, Preview, Publication, Question, Request }
+import ./protocol { Cancellation, Draft, Preview, Publication, Question, Request, Withdrawal }
 import ./refusal { Refusal, refuse }
 import ./schedule { Schedule }
 import ./updater { RegisterCommand }
@@ -31,6 +31,7 @@ data Options {
 type Command =
   | serve(Serve)                      // run the daemon
   | publish(file: cli.File, Publish)  // replace head office's menu with a CSV file
+  | withdraw(item: Name, Signed)      // stop an item's sale until head office offers it again
   // take a share, such as 20%, or an amount off head office's price
   | discount(amount: Text, Terms)
   | price(price: Price, Terms)  // charge this price
@@ -45,7 +46,7 @@ type Command =
 data Serve {
   run: cli.Setting,        // the program that updates the registers
   timeout: Timeout = 30s,  // how long it may take
-  head_office_user: u32?,  // the user id that may publish, if it isn't the daemon's own
+  head_office_user: u32?,  // the user id that may publish or withdraw, if it isn't the daemon's own
 }
 
 type Timeout = Duration where it > 0s, "has to be above zero"
@@ -132,6 +133,7 @@ fn run(folder: Path, command: Command) -> u8 {
       from: options.from,
       author: options.by,
     })
+    :withdraw(item, signed) => :withdraw(Withdrawal { item, author: signed.by })
     :discount(amount, terms) => terms.request(
       read_discount(amount)
         else fail refuse("a discount is a share up to 100%, or an amount such as 1.50")

@@ -278,6 +278,7 @@ test "an option that's given twice is a wrong command line, and changes nothing"
       ("--from", "publish menu.csv --from 1h --from 2h --by hq"),
       ("--until", "price 6 --item soup --until 1h --until 2h --by bo"),
       ("--by", "publish menu.csv --by hq --by bo"),
+      ("--by", "withdraw soup --by hq --by bo"),
       ("--by", "cancel 1 --by ann --by bo"),
       ("--at", "preview --at 1h --at 1h"),
       ("--at", "explain --at 1h soup --at 2h"),

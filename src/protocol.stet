@@ -9,6 +9,7 @@ pub const max_request_bytes = 16 << 20
 
 pub type Request =
   | publish(Publication)
+  | withdraw(Withdrawal)
   | add(Draft)
   | cancel(Cancellation)
   | changes
@@ -17,6 +18,7 @@ pub type Request =
   | status
 
 pub data Publication { menu: Menu, from: Text?, author: Name }
+pub data Withdrawal { item: Name, author: Name }
 pub data Draft { scope: Scope, effect: Effect, when: Schedule, author: Name }
 pub data Cancellation { id: Int, author: Name }
 pub data Preview { at: Text? }

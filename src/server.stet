@@ -9,7 +9,7 @@ import ./book { Book }
 import ./home { Home }
 import ./hours { Instant }
 import ./progress { Progress }
-import ./protocol { Cancellation, Draft, Publication, Reply, Request }
+import ./protocol { Cancellation, Draft, Publication, Reply, Request, Withdrawal }
 import ./refusal { Refusal, refuse }
 import ./report
 import ./schedule
@@ -73,6 +73,12 @@ spec fn Server.has_published(self, publication: Publication) -> Bool {
     and store.was_committed(@home.folder, book)
 }
 
+spec fn Server.has_withdrawn(self, withdrawal: Withdrawal) -> Bool {
+  last store.edit_copy returned (book, _)
+    and book.never_offers(withdrawal.item)
+    and store.was_committed(@home.folder, book)
+}
+
 spec fn Server.has_added(self, draft: Draft) -> Bool {
   any Book.add(book, _, _, _, _, _) returned change {
     (change.scope, change.effect, change.author) == (draft.scope, draft.effect, draft.author)
@@ -94,6 +100,7 @@ fn Server.answer(self, request: Request, is_head_office: Bool) -> Text {
   claim if succeeds {
     match request {
       :publish(publication) => @has_published(publication)
+      :withdraw(withdrawal) => @has_withdrawn(withdrawal)
       :add(draft) => @has_added(draft)
       :cancel(cancellation) => @has_canceled(cancellation)
       :status | :changes | :preview(_) | :explain(_) => true
@@ -150,6 +157,10 @@ fn Server.answer(self, request: Request, is_head_office: Bool) -> Text {
     :publish(publication) => {
       if not is_head_office { fail refuse("only head office's user may publish the menu") }
       @publish(publication)
+    }
+    :withdraw(withdrawal) => {
+      if not is_head_office { fail refuse("only head office's user may withdraw an item") }
+      @withdraw(withdrawal)
     }
     :add(draft) => @add(draft)
     :cancel(cancellation) => @cancel(cancellation, is_head_office)
@@ -215,6 +226,15 @@ fn Server.publish(self, publication: Publication) -> Text {
     }
 
     with_details(heading, dropped + report.still_to_come(book, starts, @local))
+  })
+}
+
+fn Server.withdraw(self, withdrawal: Withdrawal) -> Text {
+  claim if succeeds { @has_withdrawn(withdrawal) }
+
+  store.update(@home, (edit book) => {
+    book.withdraw(withdrawal.item, Clock.now())
+    "{withdrawal.author} withdrew {withdrawal.item}"
   })
 }
 

@@ -337,3 +337,67 @@ test "a book whose menus share an id or a moment, or are out of order, is damage
     expect restarted.wait_for_exit(1s) == 3 and restarted.stderr().contains("book.json is damaged")
   })
 }
+
+test "a menu that was scheduled before a withdrawal doesn't put the item back on sale" {
+  with_noon_menu(_ => {
+    expect ask("withdraw soup --by hq") == "hq withdrew soup"
+    expect sent() == ["soup 6.50 off"]
+    expect ask("changes") == "waiting  {noon_menu}"
+    expect ask("explain soup --at 12:00").ends_with("head office has withdrawn it")
+    wait_until_friday("12:00:00")
+    expect sent() == ["soup 7.50 off, sandwich 10.00, pie 4.00, -tea"]
+  })
+}
+
+test "only an item on the menu in force can be withdrawn, and no other menu gains it" {
+  with_noon_menu(_ => {
+    expect_refusal("withdraw pie --by hq", "the menu has no item named pie")
+    _ = ask("withdraw tea --by hq")
+    expect sent() == ["tea 2.00 off"]
+    wait_until_friday("12:00:00")
+    expect sent() == ["soup 7.50, sandwich 10.00, pie 4.00, -tea"]
+    expect_refusal("withdraw tea --by hq", "the menu has no item named tea")
+    _ = ask("withdraw pie --by hq")
+    expect sent() == ["pie 4.00 off"]
+  })
+}
+
+test "setting the clock back to an older menu doesn't undo a withdrawal" {
+  with_noon_menu(_ => {
+    wait_until_friday("12:30:00")
+    _ = sent()
+    _ = ask("withdraw soup --by hq")
+    expect sent() == ["soup 7.50 off"]
+    wait_until_friday("08:00:00")
+    expect sent() == ["soup 6.50 off, sandwich 9.00, tea 2.00, -pie"]
+  })
+}
+
+test "a menu that's scheduled after the last withdrawal offers the item again, at its time" {
+  (is_repeated, updates) = each((false, "soup 6.50"), (true, ""))
+  with_noon_menu(_ => {
+    _ = ask("withdraw soup --by hq")
+    expect ask("publish menu.csv --from 09:00 --by hq").starts_with("scheduled #2 ")
+    if is_repeated { _ = ask("withdraw soup --by hq") }
+    expect sent() == ["soup 6.50 off"]
+    wait_until_friday("09:00:00")
+    expect sent().join("; ") == updates
+  })
+}
+
+test "a waiting menu keeps a withdrawal even after a publish, unless it's scheduled afresh" {
+  (is_rescheduled, soup) = each((false, "soup 7.50 off"), (true, "soup 7.50"))
+  with_noon_menu(_ => {
+    _ = ask("withdraw soup --by hq")
+    _ = sent()
+    expect ask("publish menu.csv --by hq").ends_with("still to come: {noon_menu}")
+    expect sent() == ["soup 6.50"]
+    if is_rescheduled {
+      _ = ask("cancel 1 --by hq")
+      _ = ask("publish next.csv --from 12:00 --by hq")
+    }
+
+    wait_until_friday("12:00:00")
+    expect sent() == ["{soup}, sandwich 10.00, pie 4.00, -tea"]
+  })
+}

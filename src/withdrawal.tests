@@ -1,0 +1,101 @@
+// Tests of withdrawing one item, through the real main.
+import server/scenarios { HostProcess, read_file, run_command, wait }
+import ./branch { FakeTills, Tills, ask, expect_refusal, on_machine, sent, start_daemon }
+
+with scenarios, Tills = FakeTills.new()
+
+fn on_thursday_night(scene: fn(HostProcess)) {
+  on_machine(() => {
+    process = branch.open_branch_at("2027-01-07T21:22:11Z")
+    _ = sent()
+    scene(process)
+  })
+}
+
+test "a withdrawal is logged and sent, can be repeated, and isn't a change" {
+  on_thursday_night(process => {
+    expect ask("withdraw soup --by hq") == "hq withdrew soup"
+    expect process.stderr().count("hq withdrew soup\n") == 1
+    wait(100ms)
+    expect Tills.take_updates()
+      == [`{"whole_menu":false,"set":{"soup":{"price":6.50,"available":false}},"remove":[]}`]
+    expect ask("changes") == "no changes"
+    expect ask("explain soup").ends_with("\nsoup is unavailable\n  head office has withdrawn it")
+
+    expect ask("withdraw soup --by hq") == "hq withdrew soup"
+    expect process.stderr().count("hq withdrew soup\n") == 2
+    expect_refusal("cancel 1 --by hq", "there's no change 1, or it's already over")
+    expect sent() == []
+    expect ask("sold-out --item tea --until 23:00 --by bo").starts_with("added #1 ")
+  })
+}
+
+test "a withdrawn item keeps its place and its discount, and stays withdrawn when that ends" {
+  on_thursday_night(_ => {
+    _ = ask("discount 20% --category lunch --until 23:00 --by ann")
+    _ = ask("withdraw soup --by hq")
+    expect ask("preview").lines()[1..]
+      == ["soup      5.20  unavailable", "sandwich  7.20  available", "tea       2.00  available"]
+    _ = sent()
+    wait(97m + 47s)
+    expect sent() == []
+    wait(2s)
+    expect sent() == ["soup 6.50 off, sandwich 9.00"]
+  })
+}
+
+test "a branch can't bring a withdrawn item back" {
+  on_thursday_night(_ => {
+    _ = ask("withdraw soup --by hq")
+    _ = sent()
+    expect ask("available --item soup --until 23:00 --by bo").lines()[1..]
+      == ["  soup stays unavailable, since head office has withdrawn it"]
+    expect sent() == []
+  })
+}
+
+test "a withdrawal outlasts a crash, and ends when a file offers the item again" {
+  on_thursday_night(process => {
+    expect ask("withdraw tea --by hq") == "hq withdrew tea"
+    process.signal(:kill)
+    _ = sent()
+    _ = start_daemon()
+    expect sent() == ["whole: soup 6.50, sandwich 9.00, tea 2.00 off"]
+    expect ask("publish menu.csv --by hq") == "hq published a menu of 3 items"
+    expect sent() == ["tea 2.00"]
+  })
+}
+
+test "an unknown item or another user is refused, and nothing is saved, logged or sent" {
+  (options, item, reason) = each(
+    ("", "Soup", "the menu has no item named Soup"),
+    ("", "lunch", "the menu has no item named lunch"),
+    ("--head-office-user 4321", "soup", "only head office's user may withdraw an item"),
+  )
+  on_thursday_night(first => {
+    first.signal(:kill)
+    process = start_daemon(options)
+    _ = sent()
+    (saved, logged) = (read_file("branch/book.json"), process.stderr())
+    expect_refusal("withdraw {item} --by hq", reason)
+    expect sent() == [] and process.stderr() == logged and read_file("branch/book.json") == saved
+  })
+}
+
+test "nothing can be withdrawn before there's a menu" {
+  on_machine(() => {
+    _ = start_daemon()
+    expect_refusal("withdraw soup --by hq", "head office hasn't published a menu yet")
+  })
+}
+
+test "a withdrawal takes one item, an author and no hours" {
+  on_thursday_night(_ => {
+    saved = read_file("branch/book.json")
+    for arguments in ["soup", "--by hq", "soup tea --by hq", "soup --until 23:00 --by hq"] {
+      expect run_command("withdraw {arguments}").exit_code == 2
+    }
+
+    expect sent() == [] and read_file("branch/book.json") == saved
+  })
+}
