@@ -121,6 +121,7 @@ type Step =
   | cancel(Few)
   | publish(Edition, Lineup)
   | schedule(Edition, Lineup, Few)
+  | withdraw(Dish)
   | pass(Few)
   | next_day
   | restart
@@ -130,13 +131,16 @@ type Steps = List<Step> where it.size <= 14
 
 data Entry { id: Int, offer: Offer, target: Target, timing: Timing, made: Int }
 
-data Planned { id: Int, edition: Edition, lineup: Lineup }
+data Planned { id: Int, edition: Edition, lineup: Lineup, file: Int }
 
 data Model {
   place: Place,
   edition: Edition = :usual,
   lineup: Lineup = :usual,
   planned: Map<Int, Planned> = Map(),  // by the hour at which each takes over
+  file: Int = 0,  // the number of the file in force, in the order that they were accepted
+  last_file: Int = 0,
+  withdrawn_after: Map<Dish, Int> = Map(),  // the last file before each dish's last withdrawal
   entries: List<Entry> = [],
   last_id: Int = 0,
   hour: Int = 9,
@@ -167,7 +171,7 @@ fn Model.as_of(self, hour: Int) -> Model {
   while later.hour < hour {
     later.hour += 1
     if later.planned.swap_remove(later.hour) is some(due) {
-      (later.edition, later.lineup) = (due.edition, due.lineup)
+      (later.edition, later.lineup, later.file) = (due.edition, due.lineup, due.file)
     }
   }
 
@@ -177,6 +181,11 @@ fn Model.as_of(self, hour: Int) -> Model {
 // Returns the menus that are planned for these hours, including both, in order of time.
 fn Model.planned_for(self, first: Int, last: Int = Int.max_value()) -> List<Planned> {
   @planned.keys().sorted().filter(hour => first <= hour <= last).map(hour => @planned[hour])
+}
+
+// Only a file that came after a withdrawal can end it.
+fn Model.offers(self, dish: Dish) -> Bool {
+  @edition.offers(dish) and not (@withdrawn_after.get(dish) is some(stale) and @file <= stale)
 }
 
 // A dish's values, with the price before the bounds, and the changes that were painted on it.
@@ -202,7 +211,7 @@ fn Model.paint(self, dish: Dish, hour: Int) -> Painted {
   }
 
   price = dollars(cents.clamp(@edition.min, @edition.max))
-  status = if is_available and @edition.offers(dish) { "available" } else { "unavailable" }
+  status = if is_available and @offers(dish) { "available" } else { "unavailable" }
   Painted { asked: cents, price, status, coats }
 }
 
@@ -219,7 +228,7 @@ fn Model.explanation(self, dish: Dish, hour: Int) -> List<Text> {
   var gives = "gives {dollars(painted.asked)}"
   if painted.asked < @edition.min { gives += ", which is raised to the minimum" }
   if painted.asked > @edition.max { gives += ", which is lowered to the maximum" }
-  (stance, outcome) = if @edition.offers(dish) {
+  (stance, outcome) = if @offers(dish) {
     ("offers it", "applies")
   } else {
     ("has withdrawn it", "loses to head office")
@@ -271,11 +280,22 @@ fn Model.publish(edit self, edition: Edition, lineup: Lineup, delay: Int = 0) {
   expect ask(command).lines()[1..].map(without_menu_wording)
     == dropped.map(dish => "  dropped: {dish.name}")
       + @planned_for(due + 1).map(later => "  still to come: #{later.id}")
+  @last_file += 1
   if delay > 0 {
     @last_id += 1
-    @planned[due] = Planned { id: @last_id, edition, lineup }
+    @planned[due] = Planned { id: @last_id, edition, lineup, file: @last_file }
   } else {
-    (@edition, @lineup) = (edition, lineup)
+    (@edition, @lineup, @file) = (edition, lineup, @last_file)
+  }
+}
+
+fn Model.withdraw(edit self, dish: Dish) {
+  command = "withdraw {dish.name} --by hq"
+  if @lineup.dishes().has(dish) {
+    expect ask(command) == "hq withdrew {dish.name}"
+    @withdrawn_after[dish] = @last_file
+  } else {
+    branch.expect_refusal(command, "the menu has no item named {dish.name}")
   }
 }
 
@@ -377,6 +397,7 @@ fn compare_with_model(place: Place, steps: [Step]) {
         :cancel(index) => model.cancel(index + 1)
         :publish(edition, lineup) => model.publish(edition, lineup)
         :schedule(edition, lineup, delay) => model.publish(edition, lineup, delay + 1)
+        :withdraw(dish) => model.withdraw(dish)
         :pass(hours) => model.pass(hours + 1)
         :next_day => model.pass(24)
         :restart => {
@@ -442,6 +463,25 @@ test "a day of scheduled menus agrees with the model, in each place and with eac
     :publish(:cheap, :usual),
     :restart,
     :schedule(:usual, :usual, 1),
+    :outage,
+  ])
+}
+
+test "a day of withdrawals agrees with the model, for each dish and with each lineup" {
+  dish = each(Dish.all)
+  compare_with_model(:utc, [
+    :add(:a_third_off, :lunch, :lunches),
+    :schedule(:dear, each(Lineup.all), 0),
+    :schedule(:usual, :pie_added, 2),
+    :withdraw(dish),
+    :add(:available, :everything, :once(0, 3)),
+    :schedule(:cheap, :pie_added, 1),
+    :pass(0),
+    :pass(0),
+    :withdraw(:pie),
+    :restart,
+    :publish(:usual, :usual),
+    :withdraw(dish),
     :outage,
   ])
 }
