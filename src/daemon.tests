@@ -528,6 +528,25 @@ test "of clients that schedule at once, only one gets each moment, and no edit i
   })
 }
 
+test "withdrawals that arrive at once, among other edits, are all accepted and none is lost" {
+  on_machine(() => {
+    _ = open_branch()
+    commands: List<Text> = [
+      "withdraw soup --by ann",
+      "withdraw soup --by bo",
+      "withdraw tea --by cy",
+      "discount 1 --category lunch --until 12:00 --by di",
+    ]
+
+    replies = simulate(only: [], () => tasks.map(commands, command => ask(command)))
+    expect replies[..3] == ["ann withdrew soup", "bo withdrew soup", "cy withdrew tea"]
+    expect replies[3].starts_with("added #1 ")
+    wait(1m)
+    expect registers_show()
+      == ["sandwich 8.00 available", "soup 5.50 unavailable", "tea 2.00 unavailable"]
+  })
+}
+
 test "whatever fails, a confirmed change is kept, and the registers end up showing the menu" {
   on_machine(() => {
     process = open_branch()
@@ -556,10 +575,11 @@ test "whatever fails, a confirmed change is kept, and the registers end up showi
   })
 }
 
-test "whatever fails, a confirmed menu or cancellation is kept, and an unconfirmed one is all or nothing" {
+test "whatever fails, a confirmed menu, withdrawal or cancellation is kept, and an unconfirmed one is all or nothing" {
   (command, tea) = each(
     ("cancel 1 --by ann", "tea 2.00 available"),
     ("publish menu.csv --by hq", "tea 2.50 available"),
+    ("withdraw tea --by hq", "tea 3.00 unavailable"),
   )
   on_machine(() => {
     process = open_branch()
@@ -628,6 +648,7 @@ test "after a save fails, the log describes the edit only if it took effect" {
     ),
     ("cancel 1 --by bo", "bo canceled #1 tea at 3.00, until Fri 2027-01-08 06:00 UTC, by ann"),
     ("publish menu.csv --by cy", "cy published a menu of 3 items\n  dropped: tea"),
+    ("withdraw soup --by cy", "cy withdrew soup"),
   )
 
   // The file is replaced between a save's two syncs.

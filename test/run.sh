@@ -107,6 +107,7 @@ cp branch/book.json book.before
 sed -i s/7.00,5.00/4.00,1.00/ menu.csv
 "$PROGRAM" publish menu.csv --by hq 2>&1 | grep -q "only head office's user"
 "$PROGRAM" publish menu.csv --from 2h --by hq 2>&1 | grep -q "only head office's user"
+"$PROGRAM" withdraw soup --by hq 2>&1 | grep -q "only head office's user"
 "$PROGRAM" cancel 5 --by hq 2>&1 | grep -q "only head office's user"
 cmp branch/book.json book.before
 

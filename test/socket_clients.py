@@ -29,6 +29,11 @@ def output_of(*arguments):
     return result.stdout
 
 
+def start_daemon():
+    with open("log", "a") as log:
+        return subprocess.Popen([PROGRAM, "serve", "--run", "./till"], stderr=log)
+
+
 def connect():
     client = socket.socket(socket.AF_UNIX)
     client.connect("branch/socket")
@@ -69,6 +74,8 @@ def check_bad_clients():
             {**draft, "effect": {"percent_off": 101}},
             {**draft, "when": {"until": "1h", "huors": "11:00-14:00"}},
             {"do": "publish", "menu": {"soup": item}, "author": "hq"},
+            {"do": "withdraw", "author": "hq"},
+            {"do": "withdraw", "item": "dish 0", "when": {"until": "1h"}, "author": "hq"},
         ]:
             assert ask(request)["refused"].startswith("bad request"), request
     assert ask({"do": "changes"}) == {"done": "no changes"}
@@ -115,12 +122,29 @@ def check_largest_scheduled_menu():
     assert output_of("cancel", "203", "--by", "hq").startswith("hq canceled #203 ")
 
 
+def check_withdrawal_from_largest_menu():
+    global daemon
+    output_of("cancel", "204", "--by", "ann")
+    assert publish(ITEMS).returncode == 0
+    assert ask({"do": "withdraw", "item": "dish 500", "author": "hq"}) == {"done": "hq withdrew dish 500"}
+    wait_for(lambda: "up to date" in output_of("status"))
+    daemon.kill()
+    daemon.wait()
+    daemon = start_daemon()
+    wait_for(lambda: run("status").returncode == 0)
+
+    update = last_update()
+    assert update["whole_menu"] and len(update["set"]) == ITEMS
+    assert update["set"]["dish 500"] == {"price": 10, "available": False}
+    assert publish(ITEMS).returncode == 0
+    wait_for(lambda: last_update()["set"] == {"dish 500": {"price": 10, "available": True}})
+
+
 with open("till", "w") as till:
     till.write("#!/bin/sh\ncat > update.new && mv update.new update\n")
 os.chmod("till", 0o755)
 
-with open("log", "w") as log:
-    daemon = subprocess.Popen([PROGRAM, "serve", "--run", "./till"], stderr=log)
+daemon = start_daemon()
 try:
     wait_for(lambda: run("status").returncode == 0)
     assert publish(200).returncode == 0
@@ -128,6 +152,7 @@ try:
     check_many_clients()
     check_largest_menu()
     check_largest_scheduled_menu()
+    check_withdrawal_from_largest_menu()
 finally:
     daemon.terminate()
     daemon.wait()
