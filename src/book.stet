@@ -2,7 +2,7 @@
 import json { Json }
 import ./changes { Change, Effect, Scope }
 import ./hours { Hours }
-import ./menu { Menu, Name, ScheduledMenu }
+import ./menu { Item, Menu, Name, ScheduledMenu }
 import ./refusal { refuse }
 
 pub type Book {
@@ -160,14 +160,48 @@ pub fn Book.cancel_menu(edit self, id: Int, now: Moment) -> ScheduledMenu? {
   @scheduled.remove(position)
 }
 
+spec fn offers(menu: Menu, name: Name) -> Bool {
+  menu.get(name) is some(item) and item.is_available
+}
+
 pub spec fn Book.never_offers(self, name: Name) -> Bool {
-  every moment: Moment {
-    @menu_at(moment).get(name) is not some(item) or not item.is_available
+  claim if result {
+    every moment: Moment { not offers(@menu_at(moment), name) }
   }
+
+  not offers(@base_menu, name) and every entry in @scheduled { not offers(entry.menu, name) }
+}
+
+// Whether `menu` is `was`, in the same order, but with `no` in that item's row if it has one.
+spec fn is_marked(menu: Menu, was: Menu, withdrawn: Name) -> Bool {
+  menu.keys() == was.keys() and every name, item in was {
+    menu.get(name) == Item { ..item, is_available: item.is_available and name != withdrawn }
+  }
+}
+
+// Whether this item is marked in every menu, and all else is as it was.
+pub spec fn Book.has_only_withdrawn(self, was: Book, name: Name) -> Bool {
+  @changes == was.changes
+    and @last_id == was.last_id
+    and is_marked(@base_menu, was.base_menu, name)
+    and @scheduled.size == was.scheduled.size
+    and every at, entry in @scheduled {
+      identical(entry, ScheduledMenu { ..was.scheduled[at], menu: entry.menu })
+        and is_marked(entry.menu, was.scheduled[at].menu, name)
+    }
 }
 
 // This marks every menu, so that neither a waiting one nor a clock that's set back undoes a recall.
 pub fn Book.withdraw(edit self, name: Name, now: Moment) {
+  claim succeeds == (old @menu_at(now)).has(name)
+  claim if succeeds { @has_only_withdrawn(old self, name) } else { identical(self, old self) }
+
+  // The item is then on sale at no moment, and no earlier withdrawal is undone.
+  claim if succeeds { @never_offers(name) }
+  claim every other: Name {
+    if (old self).never_offers(other) { @never_offers(other) }
+  }
+
   @require_menu()
   check_scope(@menu_at(now), :item(name))
   mark_withdrawn(edit @base_menu, name)

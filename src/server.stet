@@ -15,6 +15,7 @@ import ./report
 import ./schedule
 import ./store { Latest }
 import ./wording
+import ./menu { Name }
 
 const max_clients = 64
 const client_timeout = 10s
@@ -116,10 +117,13 @@ fn Server.answer(self, request: Request, is_head_office: Bool) -> Text {
     }
   }
 
-  // Only a publish alters the menu in force, and no other request loses a menu that it doesn't
-  // cancel.
+  // Only a publish replaces the menu in force, a withdrawal alters just its own item, and no other
+  // request loses a menu that it doesn't cancel.
   claim before store.commit(_, book, _) {
     request is :publish(_)
+      or (request is :withdraw(withdrawal)
+        and last Latest.book returned was
+        and book.has_only_withdrawn(was, withdrawal.item))
       or (last Latest.book returned was
         and last Clock.now returned now
         and identical(book.menu_at(now), was.menu_at(now))
@@ -127,6 +131,14 @@ fn Server.answer(self, request: Request, is_head_office: Bool) -> Text {
           book.scheduled.has(entry)
             or (request is :cancel(cancellation) and cancellation.id == entry.id)
         })
+  }
+
+  // Only a publish can put a recalled item back on sale, at any moment.
+  claim before store.commit(_, book, _) {
+    request is :publish(_)
+      or (last Latest.book returned was and every name: Name {
+        if was.never_offers(name) { book.never_offers(name) }
+      })
   }
 
   // Whether or not the request succeeds, an edit is logged once if it takes effect, or else never.
@@ -231,6 +243,9 @@ fn Server.publish(self, publication: Publication) -> Text {
 
 fn Server.withdraw(self, withdrawal: Withdrawal) -> Text {
   claim if succeeds { @has_withdrawn(withdrawal) }
+  claim before store.commit(_, book, _) {
+    last Latest.book returned was and book.has_only_withdrawn(was, withdrawal.item)
+  }
 
   store.update(@home, (edit book) => {
     book.withdraw(withdrawal.item, Clock.now())
