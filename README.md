@@ -34,6 +34,7 @@ kill $!
 | `serve --run PROGRAM` | Runs the daemon until SIGTERM, SIGINT or SIGHUP, and logs to standard error |
 | `publish FILE` | Replaces head office's menu, at once, and names each item that it drops. The branch's changes stay |
 | `publish FILE --from TIME` | Checks the file now, and keeps the menu waiting until that time |
+| `withdraw ITEM` | Stops one item's sale at once, until head office publishes a file that offers it again |
 | `discount 20%`, `discount 1.50` | Takes that off head office's price |
 | `price 5.95` | Charges that price, which has to be within the bounds |
 | `sold-out`, `available` | Stops selling, or makes an exception to a wider or older `sold-out` |
@@ -66,6 +67,16 @@ At its time, a menu replaces the whole of the one before, even one that was publ
 
 Every edit saves all the waiting menus. With twenty of 150,000 items each, that takes about half a second. A discount that all of them hold at the minimum gets 3 million warnings, which take 3 seconds and 2 GB. An earlier version of this program ignores scheduled menus, even one that has taken over, so publish again if you go back to one.
 
+## Withdrawing an item
+For a recall, head office can stop one item's sale without a file:
+
+    $ menu withdraw soup --by hq
+    hq withdrew soup
+
+That's as if its row said `no`. The item stays on the menu, and so do the branch's changes, but none of them can make it available. A withdrawal has no hours and no id, so `changes` doesn't list it and `cancel` can't end it. It can be repeated. To end it, publish a file that offers the item.
+
+The menus that are already waiting get the `no` too, so that a file from before the recall can't put the item back on sale. They keep it even after you publish, so once the recall is over, cancel each menu that's `still to come:` and schedule it again. An item that's only on a waiting menu can't be withdrawn, so cancel that menu and schedule a corrected one.
+
 ## The register command
 It's run with no arguments, one run at a time, and reads one line of JSON:
 
@@ -76,11 +87,12 @@ Once the registers have that, it should exit with 0. It should ignore a line tha
 If the command fails, or runs for longer than `serve --timeout` (30s), it's tried again within 30 seconds, with the values of that moment. Any process that it leaves behind is killed, and that run counts as failed.
 
 ## The socket
-The daemon's folder holds `socket`, `lock` and `book.json`, and nobody else should be able to write in it. Stop the daemon before you move the folder or restore it from a backup. The daemon's user and group may use the socket, if they can enter the folder. The daemon makes a missing folder with mode 750, less its umask. Only head office's user may publish, schedule or cancel a menu. That user is the daemon's own unless you pass `serve --head-office-user UID`.
+The daemon's folder holds `socket`, `lock` and `book.json`, and nobody else should be able to write in it. Stop the daemon before you move the folder or restore it from a backup. The daemon's user and group may use the socket, if they can enter the folder. The daemon makes a missing folder with mode 750, less its umask. Only head office's user may publish, schedule or cancel a menu, or withdraw an item. That user is the daemon's own unless you pass `serve --head-office-user UID`.
 
 Other programs can send a line of JSON on each connection, and get back a line with `done`, `refused` or `failed`. src/protocol.stet has all the requests. To schedule a menu, give `publish` a `"from"`.
 
     {"do":"add","scope":{"item":"soup"},"effect":"sold_out","when":{"until":"06:00"},"author":"bo"}
+    {"do":"withdraw","item":"soup","author":"hq"}
 
 ## What's proved, and where each proof stops
 The numbers are those of the rules in NOTES.md.
@@ -97,7 +109,7 @@ The numbers are those of the rules in NOTES.md.
 4. **The registers.** Once there's a menu, an update succeeds only if the command exited with 0, or there was nothing to send. Whatever the daemon's record said that the registers might be showing, they then show exactly the present menu. After a failure, the record allows for any part having been applied. The whole menu is sent until it's first accepted, and after that, nothing that the registers are known to have. This assumes that the command does as it's told, and that nothing else changes the registers, such as a daemon in another folder.
 
    *Only tested:* that the daemon keeps trying, within 30 seconds, that its record is left alone between updates, and `status`.
-5. **Confirmed edits.** A publish, for now or later, an add or a cancel is confirmed only after a book that has it was saved to book.json, and the daemon has turned to that same book. No edit drops a change that hasn't ended, except the one that it cancels. A daemon that reads those bytes at its start goes by that book. A book's ids all differ, and no edit frees one for reuse.
+5. **Confirmed edits.** A publish, for now or later, a withdrawal, an add or a cancel is confirmed only after a book that has it was saved to book.json, and the daemon has turned to that same book. No edit drops a change that hasn't ended, except the one that it cancels. A daemon that reads those bytes at its start goes by that book. A book's ids all differ, and no edit frees one for reuse.
 
    *Only tested:* that the saved file survives a crash or a power cut, and that clients who edit at once take turns. The proofs are about one request at a time.
 6. **Previews and explanations.** Each states, for every item that was asked about, the price and availability that the registers would get from the daemon's present book at that moment.
@@ -111,9 +123,12 @@ The numbers are those of the rules in NOTES.md.
 
    *Only tested:* what the summary and the log's lines say, including the changes that are overridden and the items that are dropped. A daemon that's stopped during a save may not log that edit.
 10. **Earlier books.** That an earlier version's book.json opens, and gives the same menu, is only tested.
-11. **Which menu.** Updates, previews and explanations go by the book's menu whose time came last, and never by one that's due after their moment. A publish makes its menu the one that's due from its time until the next waiting menu's, and changes no other moment from now on. No other request alters the menu in force, or loses a scheduled one that it doesn't cancel. The book refuses to schedule a menu only if it's empty, its moment is taken, or none is in force. Each edit is judged by the clock as it was read before the save.
+11. **Which menu.** Updates, previews and explanations go by the book's menu whose time came last, and never by one that's due after their moment. A publish makes its menu the one that's due from its time until the next waiting menu's, and changes no other moment from now on. Apart from a withdrawal, no other request alters the menu in force, or loses a scheduled one that it doesn't cancel. The book refuses to schedule a menu only if it's empty, its moment is taken, or none is in force. Each edit is judged by the clock as it was read before the save.
 
     *Only tested:* reading `--from`, restarts, the list of waiting menus, and the `dropped:`, `still to come:` and `under menu` lines.
+12. **Withdrawals.** A withdrawal marks its item as unavailable on every menu in the book that has it, and alters nothing else there: no price, bound, other item, order, change or id. The book refuses it only if the item isn't on the menu in force. After that, no request but a publish, for now or later, can make any menu offer the item.
+
+    *Only tested:* reading the command line, and the wording of the reply and the refusals.
 
 Before each save and each update, the daemon is proved to check that its folder is still its own. That the check spots a replaced folder is only tested.
 
@@ -123,4 +138,4 @@ The proofs don't rule out a panic. The socket's limits, decoding requests and pr
 Head office's prices are checked against their own bounds, as they arrive and when they're loaded. The ids, and the order of the scheduled menus, are checked when they're loaded.
 
 ## The tests
-The whole daemon's updates, previews and explanations, and the overridden changes, held prices and dropped items that it reports, are compared with a plain model's. That runs in five time zones, two of which change their clocks, while head office reprices, drops, adds and moves items, at once or in menus that it schedules and cancels. `--from`, `--until` and `--at` are compared with another model around nine real changes of the clocks. Other tests have several clients act at once, and simulate crashes, power cuts and disk faults during each kind of edit. The scripts in test/ use a real socket, processes and signals, a folder that's replaced while in use, and a menu of 150,000 items.
+The whole daemon's updates, previews and explanations, and the overridden changes, held prices and dropped items that it reports, are compared with a plain model's. That runs in five time zones, two of which change their clocks, while head office reprices, drops, adds and moves items, at once or in menus that it schedules and cancels, and withdraws items. `--from`, `--until` and `--at` are compared with another model around nine real changes of the clocks. Other tests have several clients act at once, and simulate crashes, power cuts and disk faults during each kind of edit. The scripts in test/ use a real socket, processes and signals, a folder that's replaced while in use, and a menu of 150,000 items.
