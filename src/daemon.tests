@@ -309,13 +309,13 @@ fn held_lines(offer: Offer, target: Target, edition: Edition, lineup: Lineup) ->
   })
 }
 
-// Returns the ids of the changes that a new one would be painted over, on any dish.
-fn Model.painted_over(self, offer: Offer, target: Target) -> List<Int> {
-  dishes = @lineup.dishes_in(target)
+// Returns the ids of the changes that a new one would be painted over, on any dish of `lineup`.
+fn Model.painted_over(self, offer: Offer, target: Target, lineup: Lineup) -> List<Int> {
+  dishes = lineup.dishes_in(target)
   @entries
     .filter(entry => not entry.is_over(@hour) and entry.offer.is_price == offer.is_price)
     .filter(entry => Int(entry.target) <= Int(target))
-    .filter(entry => @lineup.dishes_in(entry.target).any(dish => dishes.has(dish)))
+    .filter(entry => lineup.dishes_in(entry.target).any(dish => dishes.has(dish)))
     .map(entry => entry.id)
 }
 
@@ -342,7 +342,7 @@ fn Model.add(edit self, offer: Offer, target: Target, timing: Timing) {
   result = run_command("{offer.command} {target.option} {when} --by ann")
   expect result.exit_code == if is_allowed { 0 } else { 1 }
   if is_allowed {
-    expect overridden_in(result.stdout) == then.painted_over(offer, target)
+    expect overridden_in(result.stdout) == @painted_over(offer, target, then.lineup)
     warnings = @planned_for(then.hour + 1, last).flat_map(
       later => held_lines(offer, target, later.edition, later.lineup)
         .map(line => "{line}, under menu #{later.id}")
@@ -422,6 +422,13 @@ fn compare_with_model(place: Place, steps: [Step]) {
 
 test "the registers, previews and explanations agree with a plain model" (steps: Steps) {
   compare_with_model(each(Place.all), steps)
+}
+
+test "a change is named as overridden even if it will be over before the new one begins" {
+  compare_with_model(:utc, [
+    :add(:a_dollar_off, :everything, :once(0, 0)),
+    :add(:a_dollar_off, :everything, :once(1, 0)),
+  ])
 }
 
 // Generated steps seldom have this many changes in force while head office rearranges the menu.
