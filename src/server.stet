@@ -8,6 +8,7 @@ import zone { Zone }
 import ./book { Book }
 import ./home { Home }
 import ./hours { Instant }
+import ./menu { Name }
 import ./progress { Progress }
 import ./protocol { Cancellation, Draft, Publication, Reply, Request, Withdrawal }
 import ./refusal { Refusal, refuse }
@@ -15,7 +16,6 @@ import ./report
 import ./schedule
 import ./store { Latest }
 import ./wording
-import ./menu { Name }
 
 const max_clients = 64
 const client_timeout = 10s
