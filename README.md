@@ -65,7 +65,9 @@ At its time, a menu replaces the whole of the one before, even one that was publ
 
 `preview` and `explain` go by the menu due at the moment asked about, and a branch can prepare a change for an item that's still to come. A new change is checked against the first menu in its hours on which it covers an item, and its author is warned where a later one would hold its price at a bound.
 
-Every edit saves all the waiting menus. With twenty of 150,000 items each, that takes about half a second. A discount that all of them hold at the minimum gets 3 million warnings, which take 3 seconds and 2 GB. An earlier version of this program ignores scheduled menus, even one that has taken over, so publish again if you go back to one.
+Every edit saves all the waiting menus. With twenty of 150,000 items each, that takes about half a second. A discount that all of them hold at the minimum gets 3 million warnings, which take 3 seconds and 2 GB.
+
+A version of this program from before scheduled menus may refuse to start, and call book.json damaged, even if none was ever scheduled. To go back to one, stop the daemon and remove the `scheduled` field from book.json. That loses the scheduled menus, even one that has taken over, so publish again.
 
 ## Withdrawing an item
 For a recall, head office can stop one item's sale without a file:
@@ -74,6 +76,8 @@ For a recall, head office can stop one item's sale without a file:
     hq withdrew soup
 
 That's as if its row said `no`. The item stays on the menu, and so do the branch's changes, but none of them can make it available. A withdrawal has no hours and no id, so `changes` doesn't list it and `cancel` can't end it. It can be repeated. To end it, publish a file that offers the item.
+
+The reply means that the withdrawal is saved, and not that the registers have it. A slow or failing register command holds it up, so check that `status` then says they're up to date.
 
 The menus that are already waiting get the `no` too, so that a file from before the recall can't put the item back on sale. They keep it even after you publish, so once the recall is over, cancel each menu that's `still to come:` and schedule it again. An item that's only on a waiting menu can't be withdrawn, so cancel that menu and schedule a corrected one.
 
@@ -95,44 +99,47 @@ Other programs can send a line of JSON on each connection, and get back a line w
     {"do":"withdraw","item":"soup","author":"hq"}
 
 ## What's proved, and where each proof stops
-The numbers are those of the rules in NOTES.md.
+The numbers are those of the rules in NOTES.md. The *book* is what the daemon saves in book.json: head office's menus and the branch's changes. An *edit* is a publish (for now or later), a withdrawal, a new change or a cancellation.
 
-1. **Bounds.** Every price that's handed to the register command is within the bounds of the menu that was in force when it was worked out. A discount is taken off head office's price, right to the cent, and is then held within the bounds. It never goes above that price, though it can replace a deeper discount.
+These limits apply to all the rules:
+- Reading the command line, the CSV, requests, times and hours is only tested. So are the socket's limits, and the wording of replies and of the log, including their warnings.
+- Where a rule lists the reasons for refusing an edit, that's proved of the check against the book. That a valid request gets as far as that check, and is then confirmed, is only tested.
+- The proofs are about one request at a time. That clients who edit at once take turns is only tested.
+- The proofs are about what's handed to the register command. While it's slow or failing, or the daemon is down, the registers can still show an expired offer, an old price or a withdrawn item.
+- The proofs don't rule out a panic.
 
-   *Only tested:* reading the CSV and the command line.
-2. **Where a value comes from.** An item's price and its availability each come from the highest-ranking change in force that's for that item, its category or the whole menu, or from head office if there's none. A new change has the scope, effect and author that were asked for, and the hours that were read from the request, and no other appears with it. Once its hours are read, the book refuses it only if it covers no item, names a price outside the bounds, or has no time left. That goes by the first menu between its start and its end on which it covers an item.
+The rules:
 
-   *Only tested:* reading times and hours, and refusing a window that never comes round.
-3. **Hours.** A change has no effect outside its hours. Each update is worked out from a fresh look at the book and the clock. The daemon then asks for no sleep that would pass a menu's time or the start or end of a change, even when summer time begins or ends, and none of over 5 seconds.
+1. **Bounds.** Every price that's sent is within the bounds of the menu that was in force when it was worked out. A discount is taken off head office's price, right to the cent, and is then held within the bounds. It never goes above that price, though it can replace a deeper discount.
+2. **Where a value comes from.** An item's price and its availability each come from the narrowest, and then the newest, change in force that covers it, or from head office if there's none. A new change has the scope, effect, hours and author that were read from the request. It's refused only if it covers no item, names a price outside the bounds, has no time left, or has a weekly window that never comes round. Its items and price are checked against the first menu between its start and its end on which it covers an item.
 
-   *Only tested:* which weekday and time of day a moment is, that a sleep ends on time, and that an edit ends it early. A boundary that passes while the register command is running waits for that run to end.
-4. **The registers.** Once there's a menu, an update succeeds only if the command exited with 0, or there was nothing to send. Whatever the daemon's record said that the registers might be showing, they then show exactly the present menu. After a failure, the record allows for any part having been applied. The whole menu is sent until it's first accepted, and after that, nothing that the registers are known to have. This assumes that the command does as it's told, and that nothing else changes the registers, such as a daemon in another folder.
+   *Only tested:* spotting a window that never comes round, and that a request adds just one change.
+3. **Hours.** A change has no effect outside its hours. Each update is worked out from a fresh look at the book and the clock. The daemon never asks to sleep past a menu's time or the start or end of a change, even when summer time begins or ends, or for over 5 seconds at a time.
 
-   *Only tested:* that the daemon keeps trying, within 30 seconds, that its record is left alone between updates, and `status`.
-5. **Confirmed edits.** A publish, for now or later, a withdrawal, an add or a cancel is confirmed only after a book that has it was saved to book.json, and the daemon has turned to that same book. No edit drops a change that hasn't ended, except the one that it cancels. A daemon that reads those bytes at its start goes by that book. A book's ids all differ, and no edit frees one for reuse.
+   *Only tested:* which weekday and time of day a moment is, that a sleep ends on time, and that an edit ends it early.
+4. **The registers.** Once there's a menu, an update succeeds only if the command exited with 0, or there was nothing to send. The registers then show exactly the menu that it was worked out for. After a failure, the daemon allows for any part of the update having been applied. The whole menu is sent until it's first accepted, and after that, nothing that the registers are known to have.
 
-   *Only tested:* that the saved file survives a crash or a power cut, and that clients who edit at once take turns. The proofs are about one request at a time.
-6. **Previews and explanations.** Each states, for every item that was asked about, the price and availability that the registers would get from the daemon's present book at that moment.
+   This assumes that the command does as it's told, and that nothing else changes the registers, such as a daemon in another folder or a run left from a killed daemon (see REVIEWS.md).
 
-   *Only tested:* reading `--at`, the layout, an explanation's `going by` line, the reasons that it gives and that it says nothing more, and that both use the same time zone as the updates.
-7. **Head office.** No request alters head office's menu, or any that's scheduled, unless the kernel says that it came from head office's user. No item that head office has withdrawn is sent as available.
+   *Only tested:* that the daemon remembers what it sent from one update to the next, that it keeps trying within 30 seconds, that it stops a run that takes too long, and `status`.
+5. **Confirmed edits.** An edit is confirmed only after it's saved in book.json and the daemon is going by it. A daemon that starts from that file has the same book. No edit drops a change that hasn't ended, except the one that it cancels. A book's ids all differ, and no edit frees one for reuse.
+
+   *Only tested:* that the saved file survives a crash or a power cut.
+6. **Previews and explanations.** For every item that was asked about, each gives the price and availability that the registers would get at that moment, if nobody edits meanwhile.
+
+   *Only tested:* that both use the same time zone as the updates, and everything else in an explanation, including its reasons.
+7. **Head office.** No request alters head office's menu, or any that's scheduled, unless the kernel says that it came from head office's user. No update that's worked out while an item is withdrawn has it as available.
 
    *Only tested:* the modes of the socket and book.json, and that another user can still add and cancel changes. Those tests run as one user, and name a different one as head office.
 8. **Options.** That a repeated option is refused is only tested.
-9. **The log.** A request that makes the daemon turn to a new book logs that edit's summary once, even if the save failed. No other request logs one.
-
-   *Only tested:* what the summary and the log's lines say, including the changes that are overridden and the items that are dropped. A daemon that's stopped during a save may not log that edit.
+9. **The log.** An edit that takes effect in the running daemon is logged once, even if its save reported a failure. No other edit is logged. So if the daemon stops during a save, that edit may take effect at the next start with no line in the log.
 10. **Earlier books.** That an earlier version's book.json opens, and gives the same menu, is only tested.
-11. **Which menu.** Updates, previews and explanations go by the book's menu whose time came last, and never by one that's due after their moment. A publish makes its menu the one that's due from its time until the next waiting menu's, and changes no other moment from now on. Apart from a withdrawal, no other request alters the menu in force, or loses a scheduled one that it doesn't cancel. The book refuses to schedule a menu only if it's empty, its moment is taken, or none is in force. Each edit is judged by the clock as it was read before the save.
+11. **Which menu.** Updates, previews and explanations go by the menu whose time came last, and never by one that's due after their moment. A published menu applies from its time until the next waiting menu's, and the rest of the future stays as it was. Only a publish or a withdrawal alters the menu in force, and no other request loses a scheduled menu that it doesn't cancel. Head office is refused a scheduled menu only if it's empty, its moment is taken, or no menu is in force yet. An edit's time is read before it's saved.
 
-    *Only tested:* reading `--from`, restarts, the list of waiting menus, and the `dropped:`, `still to come:` and `under menu` lines.
-12. **Withdrawals.** A withdrawal marks its item as unavailable on every menu in the book that has it, and alters nothing else there: no price, bound, other item, order, change or id. The book refuses it only if the item isn't on the menu in force. After that, no request but a publish, for now or later, can make any menu offer the item.
+    *Only tested:* restarts, and the list of waiting menus.
+12. **Withdrawals.** A withdrawal marks its item as unavailable on every menu that has it, including those that are waiting. It alters nothing else: no price, bound, other item, order of items, change or id. Head office is refused one only if the item isn't on the menu in force. Once an item is withdrawn, only a publish, for now or later, can make any menu offer it again.
 
-    *Only tested:* reading the command line, and the wording of the reply and the refusals.
-
-Before each save and each update, the daemon is proved to check that its folder is still its own. That the check spots a replaced folder is only tested.
-
-The proofs don't rule out a panic. The socket's limits, decoding requests and printing replies are only tested too.
+It's also proved that the daemon checks that its folder is still its own before each save and each update. That the check spots a replaced folder is only tested.
 
 ## What's checked at run time
 Head office's prices are checked against their own bounds, as they arrive and when they're loaded. The ids, and the order of the scheduled menus, are checked when they're loaded.
