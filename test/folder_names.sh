@@ -40,3 +40,40 @@ daemon=$!
 wait_for "$PROGRAM" status --dir ./
 "$PROGRAM" preview --dir ./ | grep -q "soup  6.50  available"
 stop_daemon
+
+# From anywhere, and by either way of giving it, each name leads to the same book and the same lock.
+cd ..
+top=$PWD
+mkdir branch/inner
+ln -s branch link
+while read -r place name; do
+  cd "$top/$place"
+  for given in "--dir $name" ''; do
+    echo "in $place, as $name ${given:+(by --dir)}"
+    if [ "$given" ]; then unset MENU_DIR; else export MENU_DIR="$name"; fi
+    rm -f updates
+    "$PROGRAM" serve $given --run "$top/registers" &
+    daemon=$!
+    wait_for grep -q soup updates
+    "$PROGRAM" sold-out --all --from 1h --until 1h --by bo $given
+    "$PROGRAM" serve --dir "$top/branch" --run "$top/registers" 2>&1 | grep -q "another daemon is using"
+    stop_daemon
+  done
+done <<END
+. $top/branch
+. branch/
+. ./branch
+. link
+. branch/.
+. branch/./
+. branch//
+. link/.
+. branch/inner/..
+. $top/branch/.
+branch .
+branch ./
+branch ./.
+branch/inner ..
+branch/inner ../
+branch/inner ../.
+END
