@@ -35,7 +35,10 @@ pub fn run(folder: Path, command: RegisterCommand, head_office_user: Int?) {
     }
   }
 
-  file_details.make_folder(folder, 0o750) catch io.Error { reason: :exists, .. } {}
+  // For a name that ends in . or .., `make_folder` fails with `invalid`, and not with `exists`.
+  if not io.exists(folder) {
+    file_details.make_folder(folder, 0o750) catch io.Error { reason: :exists, .. } {}
+  }
 
   // The system releases the lock however this process ends, so it's never left stale.
   _lock = io.lock("{folder}/lock", 0s) catch io.Error { reason: :busy, .. } {
