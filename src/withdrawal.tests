@@ -1,8 +1,10 @@
 // Tests of withdrawing one item, through the real main.
-import server/scenarios { HostProcess, read_file, run_command, wait }
-import ./branch { FakeTills, Tills, ask, expect_refusal, on_machine, sent, start_daemon }
+import server/scenarios { HostProcess, read_file, run_command, wait, write_file }
+import ./branch { FakeTills, Tills, ask, expect_refusal, menu_csv, on_machine, sent, start_daemon }
 
 with scenarios, Tills = FakeTills.new()
+
+const monday = "2027-01-11T06:00"
 
 fn on_thursday_night(scene: fn(HostProcess)) {
   on_machine(() => {
@@ -10,6 +12,11 @@ fn on_thursday_night(scene: fn(HostProcess)) {
     _ = sent()
     scene(process)
   })
+}
+
+fn restart(process: HostProcess) {
+  process.signal(:kill)
+  _ = start_daemon()
 }
 
 test "a withdrawal is logged and sent, can be repeated, and isn't a change" {
@@ -97,5 +104,26 @@ test "a withdrawal takes one item, an author and no hours" {
     }
 
     expect sent() == [] and read_file("branch/book.json") == saved
+  })
+}
+
+test "an item that's only on a waiting menu can be withdrawn" {
+  on_thursday_night(process => {
+    write_file("pie.csv", "{menu_csv}\npie,lunch,4.00,3.00,5.00,yes")
+    _ = ask("publish pie.csv --from {monday} --by hq")
+    expect ask("withdraw pie --by hq") == "hq withdrew pie"
+    expect process.stderr().count("hq withdrew pie\n") == 1
+    expect sent() == []
+
+    if each(false, true) { restart(process) }
+    expect not ask("preview").contains("pie")
+    expect ask("preview --at {monday}").lines()[1..] == [
+      "soup      6.50  available",
+      "sandwich  9.00  available",
+      "tea       2.00  available",
+      "pie       4.00  unavailable",
+    ]
+
+    expect_refusal("withdraw cake --by hq", "the menu has no item named cake")
   })
 }
