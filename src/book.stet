@@ -193,8 +193,15 @@ pub spec fn Book.has_only_withdrawn(self, was: Book, name: Name) -> Bool {
 
 // This marks every menu, so that neither a waiting one nor a clock that's set back undoes a recall.
 pub fn Book.withdraw(edit self, name: Name, now: Moment) {
-  claim succeeds == (old @menu_at(now)).has(name)
+  claim succeeds
+    == ((old @menu_at(now)).has(name)
+      or any entry in old @scheduled { entry.starts > now and entry.menu.has(name) })
   claim if succeeds { @has_only_withdrawn(old self, name) } else { identical(self, old self) }
+
+  // A refusal means that there's nothing to recall, now or later.
+  claim every moment: Moment {
+    if fails and now <= moment { not @menu_at(moment).has(name) }
+  }
 
   // The item is then on sale at no moment, and no earlier withdrawal is undone.
   claim if succeeds { @never_offers(name) }

@@ -291,7 +291,8 @@ fn Model.publish(edit self, edition: Edition, lineup: Lineup, delay: Int = 0) {
 
 fn Model.withdraw(edit self, dish: Dish) {
   command = "withdraw {dish.name} --by hq"
-  if @lineup.dishes().has(dish) {
+  lineups = @planned_for(@hour).map(later => later.lineup) + [@lineup]
+  if lineups.any(lineup => lineup.dishes().has(dish)) {
     expect ask(command) == "hq withdrew {dish.name}"
     @withdrawn_after[dish] = @last_file
   } else {
