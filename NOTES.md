@@ -2,7 +2,6 @@
 
 ## Open questions
 - Should a menu that was scheduled before a withdrawal put the item back on sale? The ticket doesn't mention waiting menus. It doesn't, since its file was published before the recall, so a withdrawal marks the item `no` in every waiting menu too. The cost is that they keep that `no` after a later publish has offered the item again, so head office then has to cancel them and schedule them afresh.
-- Should head office be able to withdraw an item that's only on a waiting menu? It's refused as not on the menu, so head office has to cancel that menu and schedule a corrected one.
 
 ## Rules that must always hold
 1. No price on the registers is below the minimum or above the maximum of the menu in force, even by a cent.

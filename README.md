@@ -75,11 +75,11 @@ For a recall, head office can stop one item's sale without a file:
     $ menu withdraw soup --by hq
     hq withdrew soup
 
-That's as if its row said `no`. The item stays on the menu, and so do the branch's changes, but none of them can make it available. A withdrawal has no hours and no id, so `changes` doesn't list it and `cancel` can't end it. It can be repeated. To end it, publish a file that offers the item.
+The item can be on the menu in force, or on any that's waiting. That's as if its row said `no`. The item stays on the menu, and so do the branch's changes, but none of them can make it available. A withdrawal has no hours and no id, so `changes` doesn't list it and `cancel` can't end it. It can be repeated. To end it, publish a file that offers the item.
 
 The reply means that the withdrawal is saved, and not that the registers have it. A slow or failing register command holds it up, so check that `status` then says they're up to date.
 
-The menus that are already waiting get the `no` too, so that a file from before the recall can't put the item back on sale. They keep it even after you publish, so once the recall is over, cancel each menu that's `still to come:` and schedule it again. An item that's only on a waiting menu can't be withdrawn, so cancel that menu and schedule a corrected one.
+The menus that are already waiting get the `no` too, so that a file from before the recall can't put the item back on sale. They keep it even after you publish, so once the recall is over, cancel each menu that's `still to come:` and schedule it again.
 
 ## The register command
 It's run with no arguments, one run at a time, and reads one line of JSON:
@@ -137,7 +137,7 @@ The rules:
 11. **Which menu.** Updates, previews and explanations go by the menu whose time came last, and never by one that's due after their moment. A published menu applies from its time until the next waiting menu's, and the rest of the future stays as it was. Only a publish or a withdrawal alters the menu in force, and no other request loses a scheduled menu that it doesn't cancel. Head office is refused a scheduled menu only if it's empty, its moment is taken, or no menu is in force yet. An edit's time is read before it's saved.
 
     *Only tested:* restarts, and the list of waiting menus.
-12. **Withdrawals.** A withdrawal marks its item as unavailable on every menu that has it, including those that are waiting. It alters nothing else: no price, bound, other item, order of items, change or id. Head office is refused one only if the item isn't on the menu in force. Once an item is withdrawn, only a publish, for now or later, can make any menu offer it again.
+12. **Withdrawals.** A withdrawal marks its item as unavailable on every menu that has it, including those that are waiting. It alters nothing else: no price, bound, other item, order of items, change or id. Head office is refused one only if the item is neither on the menu in force nor on a waiting one. Once an item is withdrawn, only a publish, for now or later, can make any menu offer it again.
 
 It's also proved that the daemon checks that its folder is still its own before each save and each update. That the check spots a replaced folder is only tested.
 

@@ -210,7 +210,10 @@ pub fn Book.withdraw(edit self, name: Name, now: Moment) {
   }
 
   @require_menu()
-  check_scope(@menu_at(now), :item(name))
+  if not @waiting(now).any(entry => entry.menu.has(name)) {
+    check_scope(@menu_at(now), :item(name))
+  }
+
   mark_withdrawn(edit @base_menu, name)
   for edit entry in @scheduled { mark_withdrawn(edit entry.menu, name) }
 }

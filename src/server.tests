@@ -349,9 +349,8 @@ test "a menu that was scheduled before a withdrawal doesn't put the item back on
   })
 }
 
-test "only an item on the menu in force can be withdrawn, and no other menu gains it" {
+test "an item that's only on a replaced menu can't be withdrawn, and no menu gains an item" {
   with_noon_menu(_ => {
-    expect_refusal("withdraw pie --by hq", "the menu has no item named pie")
     _ = ask("withdraw tea --by hq")
     expect sent() == ["tea 2.00 off"]
     wait_until_friday("12:00:00")
