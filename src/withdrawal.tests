@@ -4,7 +4,10 @@ import ./branch { FakeTills, Tills, ask, expect_refusal, menu_csv, on_machine, s
 
 with scenarios, Tills = FakeTills.new()
 
+const friday = "2027-01-08T06:00"
+const saturday = "2027-01-09T06:00"
 const monday = "2027-01-11T06:00"
+const tuesday = "2027-01-12T06:00"
 
 fn on_thursday_night(scene: fn(HostProcess)) {
   on_machine(() => {
@@ -17,6 +20,14 @@ fn on_thursday_night(scene: fn(HostProcess)) {
 fn restart(process: HostProcess) {
   process.signal(:kill)
   _ = start_daemon()
+}
+
+// Returns the items that a preview has as unavailable.
+fn off_sale(at: Str) -> List<Text> {
+  ask("preview --at {at}")
+    .lines()
+    .filter(row => row.ends_with(" unavailable"))
+    .map(row => Text(row.cut(' ').0))
 }
 
 test "a withdrawal is logged and sent, can be repeated, and isn't a change" {
@@ -125,5 +136,68 @@ test "an item that's only on a waiting menu can be withdrawn" {
     ]
 
     expect_refusal("withdraw cake --by hq", "the menu has no item named cake")
+  })
+}
+
+test "a publish ends a withdrawal for the menus that were already waiting too" {
+  on_thursday_night(process => {
+    _ = ask("publish menu.csv --from {monday} --by hq")
+    _ = ask("withdraw tea --by hq")
+    _ = ask("withdraw soup --by hq")
+    _ = ask("publish menu.csv --by hq")
+
+    if each(false, true) { restart(process) }
+    expect off_sale("0s") == [] and off_sale(monday) == []
+  })
+}
+
+test "a later file ends a withdrawal at its time, unless it's canceled or the withdrawal is repeated" {
+  on_thursday_night(process => {
+    _ = ask("publish menu.csv --from {monday} --by hq")
+    _ = ask("withdraw soup --by hq")
+    _ = ask("publish menu.csv --from {saturday} --by hq")
+
+    if each(false, true) { restart(process) }
+    expect off_sale(friday) == ["soup"] and off_sale(saturday) == [] and off_sale(monday) == []
+    _ = ask(each("cancel 2 --by hq", "withdraw soup --by hq"))
+    for day in [friday, saturday, monday] { expect off_sale(day) == ["soup"] }
+  })
+}
+
+test "a file that leaves an item out or says no doesn't end its withdrawal" {
+  on_thursday_night(_ => {
+    write_file("no.csv", menu_csv.replace("8.00,yes", "8.00,no"))
+    write_file("without.csv", menu_csv.replace("soup,lunch,6.50,5.00,8.00,yes\n", ""))
+    _ = ask("publish menu.csv --from {monday} --by hq")
+    _ = ask("publish no.csv --from {tuesday} --by hq")
+    _ = ask("withdraw soup --by hq")
+    for file in ["without.csv", "no.csv"] {
+      _ = ask("publish {file} --by hq")
+      expect off_sale(monday) == ["soup"]
+    }
+
+    _ = ask("publish menu.csv --by hq")
+    expect off_sale(monday) == [] and off_sale(tuesday) == ["soup"]
+  })
+}
+
+// The program wrote this when it kept a withdrawal as a `no` in every menu.
+const marked_menu = `{`
+  + `"soup":{"category":"lunch","price":6.50,"min":5.00,"max":8.00,"available":false},`
+  + `"sandwich":{"category":"lunch","price":9.00,"min":6.00,"max":11.00,"available":true},`
+  + `"tea":{"category":"drinks","price":2.00,"min":2.00,"max":3.00,"available":true}}`
+
+const marked_book = `{"menu":`
+  + marked_menu
+  + `,"scheduled":[{"id":1,"menu":`
+  + marked_menu
+  + `,"starts":"2027-01-11T06:00:00.000Z","author":"hq"}],"changes":[],"last_id":1}`
+
+test "a withdrawal that an earlier version saved still holds" {
+  on_thursday_night(process => {
+    write_file("branch/book.json", marked_book)
+    restart(process)
+    expect sent() == ["whole: soup 6.50 off, sandwich 9.00, tea 2.00"]
+    expect off_sale("0s") == ["soup"] and off_sale(monday) == ["soup"]
   })
 }
