@@ -138,9 +138,8 @@ data Model {
   edition: Edition = :usual,
   lineup: Lineup = :usual,
   planned: Map<Int, Planned> = Map(),  // by the hour at which each takes over
-  file: Int = 0,  // the number of the file in force, in the order that they were accepted
-  last_file: Int = 0,
-  withdrawn_after: Map<Dish, Int> = Map(),  // the last file before each dish's last withdrawal
+  last_file: Int = 0,  // files are numbered in the order that they were accepted
+  withdrawn_after: Map<Dish, Int> = Map(),  // the last file before each withdrawal that still lasts
   entries: List<Entry> = [],
   last_id: Int = 0,
   hour: Int = 9,
@@ -165,13 +164,21 @@ fn Entry.is_over(self, hour: Int) -> Bool {
   @timing is :once(delay, length) and hour > @made + delay + length
 }
 
+// A withdrawal ends when a file takes over that offers the dish, and that came after it.
+fn Model.take_over(edit self, edition: Edition, lineup: Lineup, file: Int) {
+  (@edition, @lineup) = (edition, lineup)
+  @withdrawn_after.retain(
+    (dish, stale) => not (file > stale and lineup.dishes().has(dish) and edition.offers(dish))
+  )
+}
+
 // Lets the hours pass one by one, with each planned menu taking over at its own.
 fn Model.as_of(self, hour: Int) -> Model {
   var later = copy self
   while later.hour < hour {
     later.hour += 1
     if later.planned.swap_remove(later.hour) is some(due) {
-      (later.edition, later.lineup, later.file) = (due.edition, due.lineup, due.file)
+      later.take_over(due.edition, due.lineup, due.file)
     }
   }
 
@@ -183,9 +190,8 @@ fn Model.planned_for(self, first: Int, last: Int = Int.max_value()) -> List<Plan
   @planned.keys().sorted().filter(hour => first <= hour <= last).map(hour => @planned[hour])
 }
 
-// Only a file that came after a withdrawal can end it.
 fn Model.offers(self, dish: Dish) -> Bool {
-  @edition.offers(dish) and not (@withdrawn_after.get(dish) is some(stale) and @file <= stale)
+  @edition.offers(dish) and not @withdrawn_after.has(dish)
 }
 
 // A dish's values, with the price before the bounds, and the changes that were painted on it.
@@ -285,7 +291,7 @@ fn Model.publish(edit self, edition: Edition, lineup: Lineup, delay: Int = 0) {
     @last_id += 1
     @planned[due] = Planned { id: @last_id, edition, lineup, file: @last_file }
   } else {
-    (@edition, @lineup, @file) = (edition, lineup, @last_file)
+    @take_over(edition, lineup, @last_file)
   }
 }
 
@@ -492,6 +498,43 @@ test "a day of withdrawals agrees with the model, for each dish and with each li
     :withdraw(dish),
     :outage,
   ])
+}
+
+// Steps of every kind seldom follow a recall to its end, so these are just head office's.
+type SoupRow = offered | refused | left_out
+
+type RecallStep =
+  | withdraw
+  | publish(SoupRow)
+  | schedule(SoupRow, Few)
+  | cancel(Few)
+  | pass
+  | restart
+
+type RecallSteps = List<RecallStep> where it.size <= 12
+
+fn SoupRow.edition(self) -> Edition {
+  if self is :refused { :cheap } else { :usual }
+}
+
+fn SoupRow.lineup(self) -> Lineup {
+  if self is :left_out { :soup_dropped } else { :usual }
+}
+
+fn RecallStep.step(self) -> Step {
+  match self {
+    :withdraw => :withdraw(:soup)
+    :publish(row) => :publish(row.edition(), row.lineup())
+    :schedule(row, delay) => :schedule(row.edition(), row.lineup(), delay)
+    :cancel(index) => :cancel(index)
+    :pass => :pass(0)
+    :restart => :restart
+  }
+}
+
+test "whatever follows a recall, it lasts just as long as the model's" (steps: RecallSteps) {
+  opening: List<Step> = [:schedule(:dear, :usual, 3), :withdraw(:soup)]
+  compare_with_model(:utc, opening + steps.map(step => step.step()))
 }
 
 test "clients that act at once each get their own change, and none is lost" {
