@@ -1,7 +1,7 @@
 # Notes
 
 ## Open questions
-- Should a menu that was scheduled before a withdrawal put the item back on sale? The ticket doesn't mention waiting menus. It doesn't, since its file was published before the recall, so a withdrawal marks the item `no` in every waiting menu too. The cost is that they keep that `no` after a later publish has offered the item again, so head office then has to cancel them and schedule them afresh.
+None.
 
 ## Rules that must always hold
 1. No price on the registers is below the minimum or above the maximum of the menu in force, even by a cent.
@@ -15,15 +15,17 @@
 9. While the daemon runs, every edit that takes effect is described in the log, and no other is.
 10. A newer version opens an existing book.json, and gives the same prices and availability for the same accepted changes.
 11. Head office's menu is the one whose time came last, where a plain publish's time is when it's made. No menu reaches the registers early, and no restart loses one or brings back an older one.
-12. A withdrawal changes no price, and no other item. The item stays withdrawn until a file that offers it, and that head office published or scheduled afterward, takes over.
+12. A withdrawal changes no price, and no other item. The item stays off sale until a file that offers it, and that head office published or scheduled afterward, takes over, and no longer. That holds across restarts.
 
 ## Other rules
 - Of two overlapping changes, the narrower wins, and then the newer. Discounts don't add up, and the deeper one has no advantage. So 5% off soup replaces 20% off lunch, and an item's `available` beats a later `sold-out --all`.
 - The reply to a new change has a line for each change that it outranks, in order of id. That's one that hasn't ended, decides the same thing and shares an item on the menu with it, even if their hours never overlap.
 - A discount that would go below the minimum is held there. The author is told if that's so when the change is added, but not if head office publishes or schedules other prices later.
 - A branch's `available` doesn't bring back what head office has withdrawn, since that may be a recall.
-- A withdrawal also marks the menus that have been replaced, so setting the clock back doesn't undo it. A waiting menu that lacks the item doesn't gain it.
-- Withdrawing an item that's already withdrawn is saved and logged again, and marks any menu that was scheduled in between.
+- Setting the clock back doesn't undo a withdrawal. If a scheduled menu has ended one, and then waits again, the withdrawal returns until that menu's time.
+- A withdrawal lasts even while no menu has its item. No menu gains the item.
+- Withdrawing an item that's already withdrawn is saved and logged again.
+- A withdrawal that an earlier version saved is a plain `no` in each menu that it had then.
 - One Unix user is head office. Anyone who can open the socket may add or cancel any change, and the author's name is taken on trust.
 - The reply to `publish` names each item that it drops from the menu due just before it, in that menu's order. It ends with the waiting menus that are due after it, in order of time.
 - A menu can be scheduled only once another is in force, and not for the same moment as one that's waiting. If `--from` isn't in the future, it's a plain publish, which takes no id.
@@ -56,4 +58,4 @@
 - After a save fails, the edit takes effect only if book.json is found to hold it. It's then logged as usual, before the failure, and the client is told only of the failure. That includes a publish or a withdrawal that the file already held. Otherwise the daemon keeps the book that it had, even if the file has gone.
 - An edit that reached book.json but wasn't logged, because the daemon stopped or couldn't read the file back, takes effect at the next start with no line in the log, unless another save comes first.
 - A daemon carries on while its folder is missing, but can't save. Once another socket has taken the place of its own, as when the folder is restored from a copy or a second daemon starts in a new one, it saves nothing more, and exits with 3 in place of its next update. A run of the register command that has begun still finishes.
-- If book.json is damaged, its changes' ids don't rise, an id is repeated or its scheduled menus are out of order, the daemon won't start, and leaves the file alone.
+- If book.json is damaged, its changes' ids don't rise, an id is repeated or ahead of the count, or its scheduled menus are out of order, the daemon won't start, and leaves the file alone.

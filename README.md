@@ -67,19 +67,17 @@ At its time, a menu replaces the whole of the one before, even one that was publ
 
 Every edit saves all the waiting menus. With twenty of 150,000 items each, that takes about half a second. A discount that all of them hold at the minimum gets 3 million warnings, which take 3 seconds and 2 GB.
 
-A version of this program from before scheduled menus may refuse to start, and call book.json damaged, even if none was ever scheduled. To go back to one, stop the daemon and remove the `scheduled` field from book.json. That loses the scheduled menus, even one that has taken over, so publish again.
-
 ## Withdrawing an item
 For a recall, head office can stop one item's sale without a file:
 
     $ menu withdraw soup --by hq
     hq withdrew soup
 
-The item can be on the menu in force, or on any that's waiting. That's as if its row said `no`. The item stays on the menu, and so do the branch's changes, but none of them can make it available. A withdrawal has no hours and no id, so `changes` doesn't list it and `cancel` can't end it. It can be repeated. To end it, publish a file that offers the item.
+The item can be on the menu in force, or on any that's waiting. While it's withdrawn, it's as if its row said `no` in each of them. The item stays on the menu, and so do the branch's changes, but none of them can make it available. A withdrawal has no hours and no id, so `changes` doesn't list it and `cancel` can't end it.
 
 The reply means that the withdrawal is saved, and not that the registers have it. A slow or failing register command holds it up, so check that `status` then says they're up to date.
 
-The menus that are already waiting get the `no` too, so that a file from before the recall can't put the item back on sale. They keep it even after you publish, so once the recall is over, cancel each menu that's `still to come:` and schedule it again.
+A withdrawal ends when a file takes over that offers the item, and that was published or scheduled after the withdrawal. From then on, each menu goes by its own row, even one from before the recall. So a menu that was already waiting doesn't end it, and nor does one that's canceled, leaves the item out or says `no`. Repeating a withdrawal starts it afresh.
 
 ## The register command
 It's run with no arguments, one run at a time, and reads one line of JSON:
@@ -98,8 +96,11 @@ Other programs can send a line of JSON on each connection, and get back a line w
     {"do":"add","scope":{"item":"soup"},"effect":"sold_out","when":{"until":"06:00"},"author":"bo"}
     {"do":"withdraw","item":"soup","author":"hq"}
 
+## Going back to an earlier version
+An earlier version may refuse to start, and call book.json damaged, if it doesn't know the field `withdrawals` or `scheduled`, even an empty one. Stop the daemon, and remove that field. Without `withdrawals`, every recalled item is on sale again, so first publish and schedule files that say `no` for those. Without `scheduled`, the scheduled menus are lost, even one that has taken over, so publish again.
+
 ## What's proved, and where each proof stops
-The numbers are those of the rules in NOTES.md. The *book* is what the daemon saves in book.json: head office's menus and the branch's changes. An *edit* is a publish (for now or later), a withdrawal, a new change or a cancellation.
+The numbers are those of the rules in NOTES.md. The *book* is what the daemon saves in book.json: head office's menus and withdrawals, and the branch's changes. An *edit* is a publish (for now or later), a withdrawal, a new change or a cancellation.
 
 These limits apply to all the rules:
 - Reading the command line, the CSV, requests, times and hours is only tested. So are the socket's limits, and the wording of replies and of the log, including their warnings.
@@ -128,7 +129,7 @@ The rules:
 6. **Previews and explanations.** For every item that was asked about, each gives the price and availability that the registers would get at that moment, if nobody edits meanwhile.
 
    *Only tested:* that both use the same time zone as the updates, and everything else in an explanation, including its reasons.
-7. **Head office.** No request alters head office's menu, or any that's scheduled, unless the kernel says that it came from head office's user. No update that's worked out while an item is withdrawn has it as available.
+7. **Head office.** No request alters head office's menu, any that's scheduled or a withdrawal, unless the kernel says that it came from head office's user. No update that's worked out while an item is withdrawn has it as available.
 
    *Only tested:* the modes of the socket and book.json, and that another user can still add and cancel changes. Those tests run as one user, and name a different one as head office.
 8. **Options.** That a repeated option is refused is only tested.
@@ -137,7 +138,9 @@ The rules:
 11. **Which menu.** Updates, previews and explanations go by the menu whose time came last, and never by one that's due after their moment. A published menu applies from its time until the next waiting menu's, and the rest of the future stays as it was. Only a publish or a withdrawal alters the menu in force, and no other request loses a scheduled menu that it doesn't cancel. Head office is refused a scheduled menu only if it's empty, its moment is taken, or no menu is in force yet. An edit's time is read before it's saved.
 
     *Only tested:* restarts, and the list of waiting menus.
-12. **Withdrawals.** A withdrawal marks its item as unavailable on every menu that has it, including those that are waiting. It alters nothing else: no price, bound, other item, order of items, change or id. Head office is refused one only if the item is neither on the menu in force nor on a waiting one. Once an item is withdrawn, only a publish, for now or later, can make any menu offer it again.
+12. **Withdrawals.** A withdrawal makes its item unavailable on every menu that has it, at every moment. It alters nothing else: no price, bound, other item, order of items, change or id. Head office is refused one only if the item is neither on the menu in force nor on a waiting one. Once an item is withdrawn, only a publish, for now or later, can make any menu offer it again. A file that offers the item ends the withdrawal from its own time on, and any other file leaves it to last as long as it would have. Canceling a menu never cuts a withdrawal short. An item that isn't withdrawn goes by its row in the file that's due.
+
+    *Only tested:* restarts, and that a canceled menu leaves the withdrawal to last just as long as if it had never been scheduled.
 
 It's also proved that the daemon checks that its folder is still its own before each save and each update. That the check spots a replaced folder is only tested.
 

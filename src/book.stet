@@ -2,7 +2,7 @@
 import json { Json }
 import ./changes { Change, Effect, Scope }
 import ./hours { Hours }
-import ./menu { Item, Menu, Name, ScheduledMenu }
+import ./menu { Item, Menu, Name, ScheduledMenu, offers }
 import ./refusal { refuse }
 
 pub type Book {
@@ -10,6 +10,10 @@ pub type Book {
   pub readonly base_menu: Menu = Map(),
   // A menu stays here when its time comes, so taking over needs no save.
   pub readonly scheduled: List<ScheduledMenu> = [],
+  // The withdrawn items, each with what `last_id` was then, so that a menu with a higher id is one
+  // that was scheduled afterward. An item stays here when such a menu ends its withdrawal, so that
+  // needs no save either.
+  pub readonly withdrawals: Map<Name, Int> = Map(),
   pub readonly changes: List<Change> = [],
   pub readonly last_id: Int = 0,
 }
@@ -30,6 +34,7 @@ pub type Book {
     }
   }
   claim every entry in @scheduled { not entry.menu.is_empty() and not @base_menu.is_empty() }
+  claim every _, last_id in @withdrawals { last_id <= @last_id }
 
 pub Book is Json {
   is_saved = true
@@ -46,7 +51,9 @@ pub proof fn ids_are_unique(book: Book) {
 pub fn Book.new() -> Book { Book {} }
 
 pub spec fn Book.has_same_menus(self, other: Book) -> Bool {
-  identical(@base_menu, other.base_menu) and identical(@scheduled, other.scheduled)
+  identical(@base_menu, other.base_menu)
+    and identical(@scheduled, other.scheduled)
+    and identical(@withdrawals, other.withdrawals)
 }
 
 // Whether no menu takes over after `start`, up to and including `end`.
@@ -67,8 +74,8 @@ pub fn Book.scheduled_at(self, moment: Moment) -> read ScheduledMenu? {
   @scheduled.get(@count_due(moment) - 1)
 }
 
-// Returns head office's menu as of `moment`.
-pub fn Book.menu_at(self, moment: Moment) -> read Menu {
+// Returns the menu that's due at `moment` as it was published, without any withdrawals.
+pub fn Book.file_at(self, moment: Moment) -> read Menu {
   // It's the one whose time came last, and so is never one whose time is still to come.
   claim if every entry in @scheduled { moment < entry.starts } { identical(result, @base_menu) }
   claim every entry in @scheduled {
@@ -82,6 +89,48 @@ pub fn Book.menu_at(self, moment: Moment) -> read Menu {
   if @scheduled_at(moment) is some(entry) { entry.menu } else { @base_menu }
 }
 
+// A withdrawal lasts until a file takes over that came after it, and that offers the item.
+pub fn Book.is_withdrawn(self, name: Name, moment: Moment) -> Bool {
+  last_id = @withdrawals.get(name) else return false
+  not @scheduled.any(
+    entry => entry.id > last_id and entry.starts <= moment and offers(entry.menu, name)
+  )
+}
+
+// Returns head office's menu as of `moment`.
+pub fn Book.menu_at(self, moment: Moment) -> Menu {
+  // It's the file that's due, in the same order, but with `no` in each withdrawn item's row.
+  spec file = @file_at(moment)
+  claim result.keys() == file.keys()
+  claim every name, item in file {
+    result.get(name)
+      == Item { ..item, is_available: item.is_available and not @is_withdrawn(name, moment) }
+  }
+
+  var menu = copy @file_at(moment)
+  for name, _ in @withdrawals {
+    invariant every other, item in file {
+      menu[other].is_available
+        == (item.is_available and (_rest.has(other) or not @is_withdrawn(other, moment)))
+    }
+
+    if @is_withdrawn(name, moment) { mark_withdrawn(edit menu, name) }
+  }
+
+  menu
+}
+
+fn mark_withdrawn(edit menu: Menu, name: Name) {
+  if edit menu.get(name) is some(item) { item.is_available = false }
+}
+
+// Whether the same file is due at `moment`, with the same items withdrawn.
+pub spec fn Book.has_same_menu_at(self, other: Book, moment: Moment) -> Bool {
+  identical(@file_at(moment), other.file_at(moment)) and every name: Name {
+    @is_withdrawn(name, moment) == other.is_withdrawn(name, moment)
+  }
+}
+
 // Returns the menus that are still to come at `moment`, in order of time.
 pub fn Book.waiting(self, moment: Moment) -> [ScheduledMenu] { @scheduled[@count_due(moment)..] }
 
@@ -90,9 +139,26 @@ pub fn Book.waiting(self, moment: Moment) -> [ScheduledMenu] { @scheduled[@count
 pub spec fn Book.has_gained(self, was: Book, menu: Menu, starts: Moment, now: Moment) -> Bool {
   every moment: Moment {
     if starts <= moment and was.has_no_takeover(starts, moment) {
-      identical(@menu_at(moment), menu)
+      identical(@file_at(moment), menu)
     } else {
-      moment < now or identical(@menu_at(moment), was.menu_at(moment))
+      moment < now or identical(@file_at(moment), was.file_at(moment))
+    }
+  }
+}
+
+// Whether the withdrawals of the items that `menu` offers are over for good from `starts`, and the
+// others last just as long as they did.
+pub spec fn Book.has_ended_withdrawals(
+  self,
+  was: Book,
+  menu: Menu,
+  starts: Moment,
+  now: Moment,
+) -> Bool {
+  every name: Name, moment: Moment {
+    if now <= moment {
+      @is_withdrawn(name, moment)
+        == (was.is_withdrawn(name, moment) and not (starts <= moment and offers(menu, name)))
     }
   }
 }
@@ -100,11 +166,24 @@ pub spec fn Book.has_gained(self, was: Book, menu: Menu, starts: Moment, now: Mo
 pub fn Book.publish(edit self, take menu: Menu, now: Moment) {
   claim @changes == old @changes
   claim fails == (old menu).is_empty()
-  claim if succeeds { identical(@menu_at(now), old menu) } else { identical(self, old self) }
+  claim if succeeds { identical(@file_at(now), old menu) } else { identical(self, old self) }
   claim if succeeds { @has_gained(old self, old menu, now, now) }
+  claim if succeeds { @has_ended_withdrawals(old self, old menu, now, now) }
 
   check_items(menu)
+  @withdrawals.retain((name, _) => not offers(menu, name))
+  @replace_due_menus(menu, now)
+}
+
+// Makes `menu` the base, and forgets the menus whose time has come, with the withdrawals that they
+// ended.
+fn Book.replace_due_menus(edit self, take menu: Menu, now: Moment) {
+  proved require not menu.is_empty()
+
+  var lasting = copy @withdrawals
+  lasting.retain((name, _) => @is_withdrawn(name, now))
   due = @count_due(now)
+  @withdrawals = lasting
   @base_menu = menu
   @scheduled.remove_range(0, due)
 }
@@ -124,8 +203,9 @@ pub fn Book.schedule(
     == ((old menu).is_empty()
       or (old @base_menu).is_empty()
       or any entry in old @scheduled { entry.starts == starts })
-  claim if succeeds { identical(@menu_at(starts), old menu) } else { identical(self, old self) }
+  claim if succeeds { identical(@file_at(starts), old menu) } else { identical(self, old self) }
   claim if succeeds { @has_gained(old self, old menu, starts, now) }
+  claim if succeeds { @has_ended_withdrawals(old self, old menu, starts, now) }
   claim if succeeds { result.id == @last_id and @last_id == old @last_id + 1 }
 
   check_items(menu)
@@ -134,7 +214,7 @@ pub fn Book.schedule(
     fail refuse("menu #{first.id} is already scheduled for that time")
   }
 
-  @publish(@menu_at(now), now)
+  @replace_due_menus(@file_at(now), now)
   position = @count_due(starts)
   @last_id += 1
   entry = ScheduledMenu { id: @last_id, menu, starts, author }
@@ -153,54 +233,53 @@ pub fn Book.cancel_menu(edit self, id: Int, now: Moment) -> ScheduledMenu? {
     identical(@scheduled, (old @scheduled).filter(entry => entry.id != id))
   }
 
-  // A cancellation never brings back an older menu.
-  claim identical(@menu_at(now), old @menu_at(now))
+  // A cancellation never brings back an older menu, or cuts a withdrawal short.
+  claim @has_same_menu_at(old self, now)
+  claim identical(@withdrawals, old @withdrawals)
+  claim every name: Name, moment: Moment {
+    if (old self).is_withdrawn(name, moment) { @is_withdrawn(name, moment) }
+  }
 
   position = try @scheduled.find_where(entry => entry.id == id and entry.starts > now)
   @scheduled.remove(position)
 }
 
-spec fn offers(menu: Menu, name: Name) -> Bool {
-  menu.get(name) is some(item) and item.is_available
-}
-
+// Whether no file offers this item, or else it's withdrawn and no later file does.
 pub spec fn Book.never_offers(self, name: Name) -> Bool {
   claim if result {
-    every moment: Moment { not offers(@menu_at(moment), name) }
+    every moment: Moment {
+      @is_withdrawn(name, moment) or not offers(@file_at(moment), name)
+    }
   }
 
-  not offers(@base_menu, name) and every entry in @scheduled { not offers(entry.menu, name) }
-}
-
-// Whether `menu` is `was`, in the same order, but with `no` in that item's row if it has one.
-spec fn is_marked(menu: Menu, was: Menu, withdrawn: Name) -> Bool {
-  menu.keys() == was.keys() and every name, item in was {
-    menu.get(name) == Item { ..item, is_available: item.is_available and name != withdrawn }
+  if @withdrawals.get(name) is some(last_id) {
+    every entry in @scheduled { entry.id <= last_id or not offers(entry.menu, name) }
+  } else {
+    not offers(@base_menu, name) and every entry in @scheduled { not offers(entry.menu, name) }
   }
 }
 
-// Whether this item is marked in every menu, and all else is as it was.
-pub spec fn Book.has_only_withdrawn(self, was: Book, name: Name) -> Bool {
+// Whether this item is withdrawn at every moment, and all else is as it was.
+pub spec fn Book.has_only_withdrawn(self, was: Book, withdrawn: Name) -> Bool {
   @changes == was.changes
     and @last_id == was.last_id
-    and is_marked(@base_menu, was.base_menu, name)
-    and @scheduled.size == was.scheduled.size
-    and every at, entry in @scheduled {
-      identical(entry, ScheduledMenu { ..was.scheduled[at], menu: entry.menu })
-        and is_marked(entry.menu, was.scheduled[at].menu, name)
+    and identical(@base_menu, was.base_menu)
+    and identical(@scheduled, was.scheduled)
+    and every name: Name, moment: Moment {
+      @is_withdrawn(name, moment) == (name == withdrawn or was.is_withdrawn(name, moment))
     }
 }
 
-// This marks every menu, so that neither a waiting one nor a clock that's set back undoes a recall.
+// A withdrawal has no time of its own, so a clock that's set back doesn't undo it.
 pub fn Book.withdraw(edit self, name: Name, now: Moment) {
   claim succeeds
-    == ((old @menu_at(now)).has(name)
+    == ((old @file_at(now)).has(name)
       or any entry in old @scheduled { entry.starts > now and entry.menu.has(name) })
   claim if succeeds { @has_only_withdrawn(old self, name) } else { identical(self, old self) }
 
   // A refusal means that there's nothing to recall, now or later.
   claim every moment: Moment {
-    if fails and now <= moment { not @menu_at(moment).has(name) }
+    if fails and now <= moment { not @file_at(moment).has(name) }
   }
 
   // The item is then on sale at no moment, and no earlier withdrawal is undone.
@@ -211,15 +290,10 @@ pub fn Book.withdraw(edit self, name: Name, now: Moment) {
 
   @require_menu()
   if not @waiting(now).any(entry => entry.menu.has(name)) {
-    check_scope(@menu_at(now), :item(name))
+    check_scope(@file_at(now), :item(name))
   }
 
-  mark_withdrawn(edit @base_menu, name)
-  for edit entry in @scheduled { mark_withdrawn(edit entry.menu, name) }
-}
-
-fn mark_withdrawn(edit menu: Menu, name: Name) {
-  if edit menu.get(name) is some(item) { item.is_available = false }
+  @withdrawals[name] = @last_id
 }
 
 pub fn Book.require_menu(self) {
@@ -246,15 +320,15 @@ spec fn has_time_left(hours: Hours, now: Moment) -> Bool {
 pub fn Book.first_covered(self, scope: Scope, hours: Hours, now: Moment) -> Moment {
   spec from = max(now, hours.starts else now)
   claim result == from
-    or (result > from and not hours.has_ended(result) and is_on_menu(scope, @menu_at(result)))
+    or (result > from and not hours.has_ended(result) and is_on_menu(scope, @file_at(result)))
   claim every moment: Moment {
-    if from <= moment and not hours.has_ended(moment) and is_on_menu(scope, @menu_at(moment)) {
-      result <= moment and is_on_menu(scope, @menu_at(result))
+    if from <= moment and not hours.has_ended(moment) and is_on_menu(scope, @file_at(moment)) {
+      result <= moment and is_on_menu(scope, @file_at(result))
     }
   }
 
   start = max(now, hours.starts else now)
-  if covers_an_item(scope, @menu_at(start)) { return start }
+  if covers_an_item(scope, @file_at(start)) { return start }
   first: read ScheduledMenu? = @waiting(start)
     .first_where(entry => not hours.has_ended(entry.starts) and covers_an_item(scope, entry.menu))
   first?.starts else start
@@ -288,14 +362,14 @@ pub fn Book.add(
   }
 
   // A fair change is never refused.
-  spec stand_in = old @menu_at(@first_covered(scope, hours, now))
+  spec stand_in = old @file_at(@first_covered(scope, hours, now))
   claim succeeds
     == (is_on_menu(scope, stand_in)
       and is_in_bounds(effect, scope, stand_in)
       and has_time_left(hours, now))
 
   @require_menu()
-  menu = @menu_at(@first_covered(scope, hours, now))
+  menu = @file_at(@first_covered(scope, hours, now))
   check_scope(menu, scope)
   check_price(menu, scope, effect)
   check_hours(hours, now)

@@ -130,7 +130,7 @@ pub fn explain(book: Book, only: Str?, at: Instant, now: Moment, local: Zone) ->
   }
 
   book.require_menu()
-  if only is some(name) and not book.menu_at(at.moment).has(name) {
+  if only is some(name) and not book.file_at(at.moment).has(name) {
     fail refuse("the menu has no item named {name}")
   }
 

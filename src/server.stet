@@ -70,7 +70,7 @@ fn Server.reply_to(self, line: [u8], is_head_office: Bool) -> Reply {
 spec fn Server.has_published(self, publication: Publication) -> Bool {
   last Server.start_of(_, publication.from, _) returned starts
     and last store.edit_copy returned (book, _)
-    and identical(book.menu_at(starts), publication.menu)
+    and identical(book.file_at(starts), publication.menu)
     and store.was_committed(@home.folder, book)
 }
 
@@ -126,7 +126,7 @@ fn Server.answer(self, request: Request, is_head_office: Bool) -> Text {
         and book.has_only_withdrawn(was, withdrawal.item))
       or (last Latest.book returned was
         and last Clock.now returned now
-        and identical(book.menu_at(now), was.menu_at(now))
+        and book.has_same_menu_at(was, now)
         and every entry in was.scheduled {
           book.scheduled.has(entry)
             or (request is :cancel(cancellation) and cancellation.id == entry.id)
@@ -217,18 +217,20 @@ fn Server.start_of(self, from: Str?, now: Moment) -> Moment {
 fn Server.publish(self, publication: Publication) -> Text {
   claim if succeeds { @has_published(publication) }
 
-  // The menu takes over no sooner than was asked, and displaces none that's due later.
+  // The menu takes over no sooner than was asked, displaces none that's due later, and ends the
+  // withdrawals of just the items that it offers.
   claim before store.commit(_, book, _) {
     last Latest.book returned was
       and last Clock.now returned now
       and last Server.start_of(_, publication.from, now) returned starts
       and book.has_gained(was, publication.menu, starts, now)
+      and book.has_ended_withdrawals(was, publication.menu, starts, now)
   }
 
   store.update(@home, (edit book) => {
     now = Clock.now()
     starts = @start_of(publication.from, now)
-    dropped = report.dropped_items(book.menu_at(starts), publication.menu)
+    dropped = report.dropped_items(book.file_at(starts), publication.menu)
     heading = if starts > now {
       entry = book.schedule(publication.menu, starts, publication.author, now)
       "scheduled {wording.scheduled_text(entry, @local)}"

@@ -384,19 +384,41 @@ test "a menu that's scheduled after the last withdrawal offers the item again, a
   })
 }
 
-test "a waiting menu keeps a withdrawal even after a publish, unless it's scheduled afresh" {
-  (is_rescheduled, soup) = each((false, "soup 7.50 off"), (true, "soup 7.50"))
+test "a waiting menu goes by its own row once a publish has ended the withdrawal" {
   with_noon_menu(_ => {
     _ = ask("withdraw soup --by hq")
     _ = sent()
     expect ask("publish menu.csv --by hq").ends_with("still to come: {noon_menu}")
     expect sent() == ["soup 6.50"]
-    if is_rescheduled {
+    if each(false, true) {
       _ = ask("cancel 1 --by hq")
       _ = ask("publish next.csv --from 12:00 --by hq")
     }
 
     wait_until_friday("12:00:00")
-    expect sent() == ["{soup}, sandwich 10.00, pie 4.00, -tea"]
+    expect sent() == ["soup 7.50, sandwich 10.00, pie 4.00, -tea"]
+  })
+}
+
+test "a withdrawal that a scheduled menu has ended stays over once that menu is forgotten" {
+  with_noon_menu(_ => {
+    _ = ask("withdraw soup --by hq")
+    _ = ask("publish menu.csv --from 09:00 --by hq")
+    wait_until_friday("10:00:00")
+    write_file("no.csv", next_csv.replace("9.00,yes", "9.00,no"))
+    _ = ask("publish no.csv {each("", "--from 11:00")} --by hq")
+    expect ask("explain soup --at 12:00").ends_with("head office offers it")
+  })
+}
+
+test "a book whose withdrawal is ahead of the count of ids is damaged" {
+  with_noon_menu(process => {
+    _ = ask("withdraw soup --by hq")
+    process.signal(:kill)
+
+    saved = read_file("branch/book.json") else panic("the book was saved")
+    write_file("branch/book.json", saved.replace(`"soup":1`, `"soup":2`))
+    restarted = scenarios.start_command("serve --run till")
+    expect restarted.wait_for_exit(1s) == 3 and restarted.stderr().contains("book.json is damaged")
   })
 }

@@ -98,7 +98,11 @@ fn Updater.round(edit self, watch: tasks.Watch) {
 fn next_boundary(book: Book, now: Moment, local: Zone) -> Moment {
   claim now + 1us <= result <= resolve.next_boundary(book.changes, now, local)
   claim every later: Moment {
-    if now <= later < result { identical(book.menu_at(later), book.menu_at(now)) }
+    if now <= later < result {
+      identical(book.file_at(later), book.file_at(now)) and every name: Name {
+        book.is_withdrawn(name, later) == book.is_withdrawn(name, now)
+      }
+    }
   }
 
   boundary = resolve.next_boundary(book.changes, now, local)
