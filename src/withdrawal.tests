@@ -8,6 +8,7 @@ const friday = "2027-01-08T06:00"
 const saturday = "2027-01-09T06:00"
 const monday = "2027-01-11T06:00"
 const tuesday = "2027-01-12T06:00"
+const monday_menu = "#1 menu of 3 items, from Mon 2027-01-11 06:00 UTC, by hq"
 
 fn on_thursday_night(scene: fn(HostProcess)) {
   on_machine(() => {
@@ -79,7 +80,7 @@ test "a withdrawal outlasts a crash, and ends when a file offers the item again"
     _ = sent()
     _ = start_daemon()
     expect sent() == ["whole: soup 6.50, sandwich 9.00, tea 2.00 off"]
-    expect ask("publish menu.csv --by hq") == "hq published a menu of 3 items"
+    expect ask("publish menu.csv --by hq") == "hq published a menu of 3 items\n  offered again: tea"
     expect sent() == ["tea 2.00"]
   })
 }
@@ -144,10 +145,18 @@ test "a publish ends a withdrawal for the menus that were already waiting too" {
     _ = ask("publish menu.csv --from {monday} --by hq")
     _ = ask("withdraw tea --by hq")
     _ = ask("withdraw soup --by hq")
-    _ = ask("publish menu.csv --by hq")
+    reply = ask("publish menu.csv --by hq")
+    expect reply == """
+      hq published a menu of 3 items
+        offered again: soup
+        offered again: tea
+        still to come: {monday_menu}
+      """
+    expect process.stderr().count("{reply}\n") == 1
 
     if each(false, true) { restart(process) }
     expect off_sale("0s") == [] and off_sale(monday) == []
+    expect not ask("publish menu.csv --by hq").contains("offered again")
   })
 }
 
@@ -155,7 +164,11 @@ test "a later file ends a withdrawal at its time, unless it's canceled or the wi
   on_thursday_night(process => {
     _ = ask("publish menu.csv --from {monday} --by hq")
     _ = ask("withdraw soup --by hq")
-    _ = ask("publish menu.csv --from {saturday} --by hq")
+    expect ask("publish menu.csv --from {saturday} --by hq") == """
+      scheduled #2 menu of 3 items, from Sat 2027-01-09 06:00 UTC, by hq
+        offered again: soup
+        still to come: {monday_menu}
+      """
 
     if each(false, true) { restart(process) }
     expect off_sale(friday) == ["soup"] and off_sale(saturday) == [] and off_sale(monday) == []
@@ -172,11 +185,11 @@ test "a file that leaves an item out or says no doesn't end its withdrawal" {
     _ = ask("publish no.csv --from {tuesday} --by hq")
     _ = ask("withdraw soup --by hq")
     for file in ["without.csv", "no.csv"] {
-      _ = ask("publish {file} --by hq")
+      expect not ask("publish {file} --by hq").contains("offered again")
       expect off_sale(monday) == ["soup"]
     }
 
-    _ = ask("publish menu.csv --by hq")
+    expect ask("publish menu.csv --by hq").contains("\n  offered again: soup\n")
     expect off_sale(monday) == [] and off_sale(tuesday) == ["soup"]
   })
 }
