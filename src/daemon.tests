@@ -269,6 +269,7 @@ fn Model.verdicts(self, dish: Dish, hour: Int, is_price: Bool, of_winner: Str) -
 fn Model.publish(edit self, edition: Edition, lineup: Lineup, delay: Int = 0) {
   due = @hour + delay
   dropped = @as_of(due).lineup.dishes().filter(dish => not lineup.dishes().has(dish))
+  again = lineup.dishes().filter(dish => edition.offers(dish) and @withdrawn_after.has(dish))
   rows = lineup.dishes().map(dish => {
     category = if lineup.lunch.has(dish) { "lunch" } else { "drinks" }
     prices = [edition.price + Int(dish), edition.min, edition.max].map(dollars).join(",")
@@ -285,6 +286,7 @@ fn Model.publish(edit self, edition: Edition, lineup: Lineup, delay: Int = 0) {
 
   expect ask(command).lines()[1..].map(without_menu_wording)
     == dropped.map(dish => "  dropped: {dish.name}")
+      + again.map(dish => "  offered again: {dish.name}")
       + @planned_for(due + 1).map(later => "  still to come: #{later.id}")
   @last_file += 1
   if delay > 0 {
