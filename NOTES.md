@@ -27,7 +27,7 @@ None.
 - Withdrawing an item that's already withdrawn is saved and logged again.
 - A withdrawal that an earlier version saved is a plain `no` in each menu that it had then.
 - One Unix user is head office. Anyone who can open the socket may add or cancel any change, and the author's name is taken on trust.
-- The reply to `publish` names each item that it drops from the menu due just before it, in that menu's order. It ends with the waiting menus that are due after it, in order of time.
+- The reply to `publish` names each item that it drops from the menu due just before it, in that menu's order. It then names each item that the file offers and that's withdrawn when the command is given, in the file's order, even if a waiting menu would end that withdrawal first. It ends with the waiting menus that are due after it, in order of time.
 - A menu can be scheduled only once another is in force, and not for the same moment as one that's waiting. If `--from` isn't in the future, it's a plain publish, which takes no id.
 - A scheduled menu takes over by the clock alone, with no save and no line in the log. It's then no longer listed, and can't be canceled.
 - Menus that have been replaced stay in book.json until head office next publishes or schedules one. If the clock is set back before then, the menu due at that time returns, and the later ones wait again.

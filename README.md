@@ -32,7 +32,7 @@ kill $!
 | Command | What it does |
 |-|-|
 | `serve --run PROGRAM` | Runs the daemon until SIGTERM, SIGINT or SIGHUP, and logs to standard error |
-| `publish FILE` | Replaces head office's menu, at once, and names each item that it drops. The branch's changes stay |
+| `publish FILE` | Replaces head office's menu, at once, and names each item that it drops or offers again. The branch's changes stay |
 | `publish FILE --from TIME` | Checks the file now, and keeps the menu waiting until that time |
 | `withdraw ITEM` | Stops one item's sale at once, until head office publishes a file that offers it again |
 | `discount 20%`, `discount 1.50` | Takes that off head office's price |
@@ -78,6 +78,12 @@ The item can be on the menu in force, or on any that's waiting. While it's withd
 The reply means that the withdrawal is saved, and not that the registers have it. A slow or failing register command holds it up, so check that `status` then says they're up to date.
 
 A withdrawal ends when a file takes over that offers the item, and that was published or scheduled after the withdrawal. From then on, each menu goes by its own row, even one from before the recall. So a menu that was already waiting doesn't end it, and nor does one that's canceled, leaves the item out or says `no`. Repeating a withdrawal starts it afresh.
+
+An old file can end a recall by mistake, and is still accepted. So check the reply to `publish`, which names each withdrawn item that the file offers:
+
+    $ menu publish menu.csv --by hq
+    hq published a menu of 3 items
+      offered again: soup
 
 ## The register command
 It's run with no arguments, one run at a time, and reads one line of JSON:
@@ -148,4 +154,4 @@ It's also proved that the daemon checks that its folder is still its own before 
 Head office's prices are checked against their own bounds, as they arrive and when they're loaded. The ids, and the order of the scheduled menus, are checked when they're loaded.
 
 ## The tests
-The whole daemon's updates, previews and explanations, and the overridden changes, held prices and dropped items that it reports, are compared with a plain model's. That runs in five time zones, two of which change their clocks, while head office reprices, drops, adds and moves items, at once or in menus that it schedules and cancels, and withdraws items. `--from`, `--until` and `--at` are compared with another model around nine real changes of the clocks. Other tests have several clients act at once, and simulate crashes, power cuts and disk faults during each kind of edit. The scripts in test/ use a real socket, processes and signals, a folder that's replaced while in use, and a menu of 150,000 items.
+The whole daemon's updates, previews and explanations, and the overridden changes, held prices, dropped items and ended withdrawals that it reports, are compared with a plain model's. That runs in five time zones, two of which change their clocks, while head office reprices, drops, adds and moves items, at once or in menus that it schedules and cancels, and withdraws items. `--from`, `--until` and `--at` are compared with another model around nine real changes of the clocks. Other tests have several clients act at once, and simulate crashes, power cuts and disk faults during each kind of edit. The scripts in test/ use a real socket, processes and signals, a folder that's replaced while in use, and a menu of 150,000 items.

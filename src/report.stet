@@ -80,6 +80,13 @@ pub fn dropped_items(menu: Menu, replacement: Menu) -> List<Text> {
   lines
 }
 
+// An old file can end a recall by mistake, so its author has to be told.
+pub fn offered_again(book: Book, file: Menu, now: Moment) -> List<Text> {
+  file.filter_map((name, item) => {
+    if item.is_available and book.is_withdrawn(name, now) { "offered again: {name}" } else { none }
+  })
+}
+
 // These will replace a menu that takes over at `starts`, so its author has to be told.
 pub fn still_to_come(book: Book, starts: Moment, local: Zone) -> List<Text> {
   book.waiting(starts).map(entry => "still to come: {scheduled_text(entry, local)}")

@@ -231,6 +231,7 @@ fn Server.publish(self, publication: Publication) -> Text {
     now = Clock.now()
     starts = @start_of(publication.from, now)
     dropped = report.dropped_items(book.file_at(starts), publication.menu)
+    offered_again = report.offered_again(book, publication.menu, now)
     heading = if starts > now {
       entry = book.schedule(publication.menu, starts, publication.author, now)
       "scheduled {wording.scheduled_text(entry, @local)}"
@@ -239,7 +240,7 @@ fn Server.publish(self, publication: Publication) -> Text {
       "{publication.author} published a {wording.menu_text(publication.menu)}"
     }
 
-    with_details(heading, dropped + report.still_to_come(book, starts, @local))
+    with_details(heading, dropped + offered_again + report.still_to_come(book, starts, @local))
   })
 }
 

@@ -194,6 +194,20 @@ test "a file that leaves an item out or says no doesn't end its withdrawal" {
   })
 }
 
+test "each file that would end a withdrawal says so, in its own order, until one has taken over" {
+  on_thursday_night(_ => {
+    _ = ask("withdraw sandwich --by hq")
+    _ = ask("withdraw soup --by hq")
+    for day in [friday, saturday] {
+      expect ask("publish menu.csv --from {day} --by hq").lines()[1..]
+        == ["  offered again: soup", "  offered again: sandwich"]
+    }
+
+    scenarios.move_clock(9h)
+    expect ask("publish menu.csv --from {monday} --by hq").lines().size == 1
+  })
+}
+
 // The program wrote this when it kept a withdrawal as a `no` in every menu.
 const marked_menu = `{`
   + `"soup":{"category":"lunch","price":6.50,"min":5.00,"max":8.00,"available":false},`

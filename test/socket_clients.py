@@ -136,7 +136,7 @@ def check_withdrawal_from_largest_menu():
     update = last_update()
     assert update["whole_menu"] and len(update["set"]) == ITEMS
     assert update["set"]["dish 500"] == {"price": 10, "available": False}
-    assert publish(ITEMS).returncode == 0
+    assert publish(ITEMS).stdout.splitlines()[1] == "  offered again: dish 500"
     wait_for(lambda: last_update()["set"] == {"dish 500": {"price": 10, "available": True}})
 
 
