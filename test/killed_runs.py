@@ -18,6 +18,28 @@ sandwich,lunch,9.00,6.00,11.00,yes
 tea,drinks,2.00,2.00,3.00,yes
 """
 
+TIMEOUT = 20
+
+# Each of these holds its update back until the file `go` exists, or for about a minute.
+WAITER = """update=$(cat)
+touch ready
+for _ in $(seq 600); do [ -e go ] && break; sleep 0.1; done
+echo "$update" >> updates"""
+HOPPER = """touch ready
+if [ -e go ] || [ "$2" = 6000 ]; then echo "$1" >> updates; else sleep 0.01; ./hopper "$1" $(($2 + 1)) & fi"""
+
+# The ways in which a run's work can get away from the process that the daemon started.
+ESCAPES = [
+    "cat | ./waiter",
+    "trap '' TERM HUP INT; cat | ./waiter",
+    "cat | setsid ./waiter",
+    "(cat | setsid -f ./waiter); sleep 60",
+    "exec env -i PATH=\"$PATH\" sh -c 'cat | ./waiter'",
+    "exec python3 -c \"import subprocess; subprocess.run('./waiter', env={}, start_new_session=True)\"",
+    "ulimit -f 1000; cat | ./waiter",
+    './hopper "$(cat)" 0; sleep 60',
+]
+
 
 def wait_for(condition, seconds=40):
     deadline = time.monotonic() + seconds
@@ -33,12 +55,15 @@ class Branch:
         self.place = Path(tempfile.mkdtemp(dir=".")).resolve()
         (self.place / "menu.csv").write_text(MENU)
         self.write_script("till", f"if [ -e slow ]; then rm slow; {slow_run}; else cat >> updates; fi")
+        self.write_script("waiter", WAITER)
+        self.write_script("hopper", HOPPER)
 
     def __enter__(self):
         self.start()
         return self
 
     def __exit__(self, *_):
+        (self.place / "go").touch()
         self.daemon.terminate()
         self.daemon.wait()
 
@@ -55,8 +80,9 @@ class Branch:
         assert result.returncode == 0, result.stderr
         return result.stdout
 
-    def start(self):
-        self.daemon = subprocess.Popen([PROGRAM, "serve", "--run", "./till"], cwd=self.place)
+    def start(self, first=""):
+        command = f'{first} exec "$PROGRAM" serve --run ./till --timeout {TIMEOUT}s 2>> log'
+        self.daemon = subprocess.Popen(command, shell=True, cwd=self.place)
         wait_for(lambda: self.run("status").returncode == 0)
 
     def is_up_to_date(self):
@@ -79,11 +105,22 @@ class Branch:
         child = Path(f"/proc/{pid}/task/{pid}/children").read_text().split()[-1]
         os.kill(int(child), signal.SIGKILL)
 
-    def kill_both_and_restart(self):
-        self.kill_child()
+    def kill_daemon(self):
         self.daemon.kill()
         self.daemon.wait()
+
+    def kill_daemon_and_restart(self):
+        self.kill_daemon()
         self.start()
+
+    def kill_both_and_restart(self):
+        self.kill_child()
+        self.kill_daemon_and_restart()
+
+    def kill_both_and_tidy_up(self):
+        self.kill_child()
+        self.kill_daemon()
+        self.start("rm branch/lock branch/socket;")
 
 
 def check_slow_run(kill):
@@ -96,5 +133,50 @@ def check_slow_run(kill):
         assert branch.is_up_to_date()
 
 
-with ThreadPoolExecutor() as pool:
-    list(pool.map(check_slow_run, [Branch.kill_child, Branch.kill_both_and_restart]))
+def check_escape(kill, escape):
+    """However the run got away, updates go on, and once they're up to date they stay so."""
+    with Branch(escape) as branch:
+        branch.begin_slow_run()
+        wait_for((branch.place / "ready").exists)
+        kill(branch)
+        branch.ask("withdraw soup --by hq")
+        wait_for(branch.is_up_to_date, TIMEOUT)
+        (branch.place / "go").touch()
+        time.sleep(1)
+        assert branch.soup() == {"price": 5, "available": False}, (kill.__name__, escape)
+
+
+def check_bystanders(kill):
+    """Neither a copied branch's run, nor a process that only resembles a run, is disturbed."""
+    with Branch(ESCAPES[0]) as branch, Branch(ESCAPES[0]) as other:
+        branch.kill_daemon()
+        other.kill_daemon()
+        subprocess.run(["cp", "-a", branch.place / "branch", other.place], check=True)
+        other.start()
+        other.begin_slow_run()
+
+        # This one is the daemon's child, in its group, runs the same script and has its lock file open.
+        (branch.place / "aside").mkdir()
+        branch.start("(cd aside; echo unharmed | ../waiter 3< ../branch/lock) &")
+        branch.begin_slow_run()
+        kill(branch)
+        wait_for(branch.is_up_to_date, TIMEOUT)
+
+        (branch.place / "aside/go").touch()
+        (other.place / "go").touch()
+        wait_for((branch.place / "aside/updates").exists)
+        wait_for(other.is_up_to_date)
+        assert "weren't updated" not in (other.place / "log").read_text()
+
+
+KILLS = [Branch.kill_child, Branch.kill_both_and_restart, Branch.kill_daemon_and_restart, Branch.kill_both_and_tidy_up]
+
+with ThreadPoolExecutor(8) as pool:
+    checks = [pool.submit(check_slow_run, kill) for kill in KILLS[:2]]
+    checks += [pool.submit(check_escape, kill, escape) for kill in KILLS for escape in ESCAPES]
+    checks += [pool.submit(check_bystanders, kill) for kill in KILLS]
+
+failures = [check for check in checks if check.exception()]
+print(f"{len(failures)} of {len(checks)} checks failed")
+for check in failures:
+    check.result()
