@@ -7,7 +7,7 @@ None.
 1. No price on the registers is below the minimum or above the maximum of the menu in force, even by a cent.
 2. When a change ends, the value comes from what still applies and from head office's present menu, never from an old copy.
 3. A change takes effect when its hours begin and stops when they end. After downtime, an offer that has expired is never sent.
-4. The registers end up showing the present menu, even after a failed update, and are sent only what differs.
+4. The registers end up showing the present menu, even after an update fails or a run is killed, and are sent only what differs. `status` never says that they're up to date while an old run could still alter them. An old run holds updates up for no longer than `--timeout`, and no unrelated process is signaled.
 5. An edit that the daemon has confirmed survives a crash or a power cut.
 6. Unless somebody edits meanwhile, a preview and an explanation give the same items and prices that the registers get at that moment.
 7. Only head office withdraws an item, or changes its prices and bounds, or which menu is in force, now or later. A branch never sells what head office has withdrawn.
@@ -36,6 +36,7 @@ None.
 - A new change is checked against the first menu on which it covers an item, among those due from its start (or now, if later) until its end, whatever its weekly window. Its reply goes by that menu too. The later ones refuse nothing, but the reply ends with each price that they'd hold at a bound, even where another change would win.
 - After downtime, the whole of the present menu is sent once, since the registers may have lost power too.
 - Neither a boundary nor an edit interrupts the register command, since frequent edits could then keep any run from finishing. So with a slow command, an offer can reach the registers after it has ended, and stay until the next run finishes. Head office's new bounds and withdrawals wait in the same way.
+- What's left of a killed run goes on until the next update, which comes at once after an edit or a restart, and otherwise with the retry. It then gets SIGKILL, with no warning, and is waited for up to a second, or half of `--timeout` if that's less.
 - The umask is respected. Under umask 077 the folder that the daemon makes is private, so staff and a separate head office user can't connect until its mode is changed.
 - An explanation has no limit, and updates wait while it's written. Explaining all of 150,000 items under ten menu-wide changes takes about 2 seconds and 700 MB, and grows with each such change.
 - A percentage discount rounds the price down to the cent.
@@ -57,5 +58,5 @@ None.
 - A request may be up to 16 MiB. A client has 10 seconds to send it and 10 to read the reply, and 64 are served at once.
 - After a save fails, the edit takes effect only if book.json is found to hold it. It's then logged as usual, before the failure, and the client is told only of the failure. That includes a publish or a withdrawal that the file already held. Otherwise the daemon keeps the book that it had, even if the file has gone.
 - An edit that reached book.json but wasn't logged, because the daemon stopped or couldn't read the file back, takes effect at the next start with no line in the log, unless another save comes first.
-- A daemon carries on while its folder is missing, but can't save. Once another socket has taken the place of its own, as when the folder is restored from a copy or a second daemon starts in a new one, it saves nothing more, and exits with 3 in place of its next update. A run of the register command that has begun still finishes.
+- A daemon carries on while its folder is missing, but can't save. Once another socket has taken the place of its own, as when the folder is restored from a copy or a second daemon starts in a new one, it saves nothing more, and exits with 3 in place of its next update. A run of the register command that has begun still finishes, unless the second daemon is in the very same folder, and so kills it as an old run.
 - If book.json is damaged, its changes' ids don't rise, an id is repeated or ahead of the count, or its scheduled menus are out of order, the daemon won't start, and leaves the file alone.

@@ -94,6 +94,16 @@ Once the registers have that, it should exit with 0. It should ignore a line tha
 
 If the command fails, or runs for longer than `serve --timeout` (30s), it's tried again within 30 seconds, with the values of that moment. Any process that it leaves behind is killed, and that run counts as failed.
 
+A run's processes can outlive it if someone kills the daemon's child. So before its first update, and each one after a failure, the daemon kills whatever is left of earlier runs. If something won't die, as when it belongs to another user, updates go on and are repeated, and `status` says `an earlier run may still be going` until it has ended.
+
+The daemon knows those processes by a mark that every descendant inherits. It sets each run's soft limits on file size and data (`ulimit -f` and `-d`) to a number over 2^61 that stands for its folder, and looks for that in /proc. It leaves a limit alone if it has one itself. These are beyond its reach, so they aren't killed, and `status` doesn't allow for them:
+- a process that has changed both limits, as one under sudo may have, or any run of a daemon that was started with both set
+- work that the command hands to something that it didn't start, such as a service or another machine
+- a process that /proc doesn't show to the daemon, as in another container
+- a run that was begun by an earlier version, or by a daemon in another folder, even one that this folder was copied from
+
+If you've killed the child of such a run, end the rest of it yourself, and then restart the daemon.
+
 ## The socket
 The daemon's folder holds `socket`, `lock` and `book.json`, and nobody else should be able to write in it. Stop the daemon before you move the folder or restore it from a backup. The daemon's user and group may use the socket, if they can enter the folder. The daemon makes a missing folder with mode 750, less its umask. Only head office's user may publish, schedule or cancel a menu, or withdraw an item. That user is the daemon's own unless you pass `serve --head-office-user UID`.
 
@@ -124,11 +134,11 @@ The rules:
 3. **Hours.** A change has no effect outside its hours. Each update is worked out from a fresh look at the book and the clock. The daemon never asks to sleep past a menu's time or the start or end of a change, even when summer time begins or ends, or for over 5 seconds at a time.
 
    *Only tested:* which weekday and time of day a moment is, that a sleep ends on time, and that an edit ends it early.
-4. **The registers.** Once there's a menu, an update succeeds only if the command exited with 0, or there was nothing to send. The registers then show exactly the menu that it was worked out for. After a failure, the daemon allows for any part of the update having been applied. The whole menu is sent until it's first accepted, and after that, nothing that the registers are known to have.
+4. **The registers.** Once there's a menu, an update succeeds only if the command exited with 0, or there was nothing to send. The first update, and each one after a failure, also needs a search just before it to have found nothing left of earlier runs. It's sent whatever that search finds. After an update that succeeds, the registers show exactly the menu that it was worked out for. After a failure, the daemon allows for any part of the update having been applied. The whole menu is sent until it's first accepted, and after that, nothing that the registers are known to have. Apart from the run in progress, the daemon signals a process only if it has just found the mark on it.
 
-   This assumes that the command does as it's told, and that nothing else changes the registers, such as a daemon in another folder or a run left from a killed daemon (see REVIEWS.md).
+   This assumes that the command does as it's told, and that nothing else changes the registers, such as a daemon in another folder or a process that's beyond this one's reach.
 
-   *Only tested:* that the daemon remembers what it sent from one update to the next, that it keeps trying within 30 seconds, that it stops a run that takes too long, and `status`.
+   *Only tested:* that the daemon remembers what it sent from one update to the next, that it keeps trying within 30 seconds, that it stops a run that takes too long, that the mark is on every process of a run and on no other, that the search finds and kills them in time, and `status`. A process that won't die is only simulated.
 5. **Confirmed edits.** An edit is confirmed only after it's saved in book.json and the daemon is going by it. A daemon that starts from that file has the same book. No edit drops a change that hasn't ended, except the one that it cancels. A book's ids all differ, and no edit frees one for reuse.
 
    *Only tested:* that the saved file survives a crash or a power cut.
@@ -154,4 +164,4 @@ It's also proved that the daemon checks that its folder is still its own before 
 Head office's prices are checked against their own bounds, as they arrive and when they're loaded. The ids, and the order of the scheduled menus, are checked when they're loaded.
 
 ## The tests
-The whole daemon's updates, previews and explanations, and the overridden changes, held prices, dropped items and ended withdrawals that it reports, are compared with a plain model's. That runs in five time zones, two of which change their clocks, while head office reprices, drops, adds and moves items, at once or in menus that it schedules and cancels, and withdraws items. `--from`, `--until` and `--at` are compared with another model around nine real changes of the clocks. Other tests have several clients act at once, and simulate crashes, power cuts and disk faults during each kind of edit. The scripts in test/ use a real socket, processes and signals, a folder that's replaced while in use, and a menu of 150,000 items.
+The whole daemon's updates, previews and explanations, and the overridden changes, held prices, dropped items and ended withdrawals that it reports, are compared with a plain model's. That runs in five time zones, two of which change their clocks, while head office reprices, drops, adds and moves items, at once or in menus that it schedules and cancels, and withdraws items. `--from`, `--until` and `--at` are compared with another model around nine real changes of the clocks. Other tests have several clients act at once, and simulate crashes, power cuts and disk faults during each kind of edit. The scripts in test/ use a real socket, processes and signals, runs that are killed while their work tries to get away, a folder that has many names or is replaced while in use, and a menu of 150,000 items.

@@ -13,8 +13,10 @@ import ./schedule { Schedule }
 import ./updater { RegisterCommand }
 import ./store
 import ./server
+import ./strays
 
 claim never uses programs except [updater.Updater.update_registers]
+claim never uses ProcessControl except [strays.Mark.kill_if_marked]
 
 // There's one way to change the book, so the claims along it cover every edit.
 claim never uses store.Latest.replace except [store.commit]

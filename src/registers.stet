@@ -26,6 +26,9 @@ pub type Registers {
 
 pub spec fn Registers.are_unknown(self) -> Bool { @confirmed is none }
 
+// This is false until an update succeeds, and again from when one fails.
+pub fn Registers.are_confirmed(self) -> Bool { @confirmed is not none and @in_doubt.is_empty() }
+
 pub spec fn Registers.may_show(self, name: Name, real: Listing?) -> Bool {
   confirmed = @confirmed else return true
   @in_doubt.has(name) or real == confirmed.get(name)

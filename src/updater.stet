@@ -15,38 +15,52 @@ import ./progress { Progress }
 import ./registers { Registers, Update }
 import ./resolve { Listing }
 import ./store { Latest }
+import ./strays { Mark }
 
 // A sleep doesn't notice that the clock was set or the machine suspended, so it's checked this
 // often.
 const clock_check = 5s
 const first_retry = 1s
 const longest_retry = 30s
+const longest_wait_for_strays = 1s
 
 pub data RegisterCommand { program: cli.Setting, timeout: Duration }
 
-type Updater { command: RegisterCommand, local: Zone, registers: Registers, retries: Backoff }
+type Updater {
+  command: RegisterCommand,
+  mark: Mark,
+  local: Zone,
+  registers: Registers,
+  retries: Backoff,
+}
 
 // Runs until it's canceled, or fails once the folder is no longer this daemon's. There's no queue
 // of updates: each round, including a retry, starts from the book and the clock, so whatever began
 // and ended in the meantime is never sent.
 pub fn run(home: Home, command: RegisterCommand, local: Zone) {
   // The whole menu is sent until the command has accepted it, and never again.
-  claim before RegisterCommand.send(_, sent) {
+  claim before RegisterCommand.send(_, sent, _, _) {
     sent.is_whole_menu == (RegisterCommand.send never returned _)
   }
 
   // The folder is checked before each update, so that another daemon's updates aren't undone.
-  claim before RegisterCommand.send(_, _) {
+  claim before RegisterCommand.send(_, _, _, _) {
     last Home.require_own returned _
       and after RegisterCommand.send returned _ { Home.require_own called }
       and after RegisterCommand.send failed _ { Home.require_own called }
   }
 
+  // Every run has this folder's mark, and strays are looked for unless the last update succeeded.
+  claim before RegisterCommand.send(_, _, mark, may_have_strays) {
+    identical(mark, home.mark) and (may_have_strays or last RegisterCommand.send returned _)
+  }
+
   retries =
     Backoff.new(max_attempts: Int.max_value(), first_delay: first_retry, max_delay: longest_retry)
-  var updater = Updater { command, local, registers: Registers.unknown(), retries }
+  var updater = Updater { command, mark: home.mark, local, registers: Registers.unknown(), retries }
   while not tasks.is_canceled() {
     invariant updater.registers.are_unknown() == (RegisterCommand.send never returned _)
+    invariant not updater.registers.are_confirmed() or last RegisterCommand.send returned _
 
     home.require_own()
 
@@ -134,14 +148,14 @@ fn nap(length: Duration, watch: tasks.Watch) -> tasks.WaitEnd { watch.wait(lengt
 // Whether an item that was showing `before` now shows `after`, given what the command has accepted.
 spec fn has_become(name: Name, before: Listing?, after: Listing?) -> Bool {
   (RegisterCommand.send never called and before == after)
-    or (last RegisterCommand.send(_, sent) returned _ and sent.outcome(name, before) == after)
+    or (last RegisterCommand.send(_, sent, _, _) returned _ and sent.outcome(name, before) == after)
 }
 
 fn Updater.update_registers(edit self, book: Book, now: Instant) {
   spec due = book.menu_at(now.moment)
 
   // Whatever goes to the command is the menu for `now`, and within head office's bounds.
-  claim before RegisterCommand.send(_, sent) {
+  claim before RegisterCommand.send(_, sent, _, _) {
     every name, listing in sent.set {
       due.get(name) is some(item)
         and item.min <= listing.price <= item.max
@@ -152,7 +166,7 @@ fn Updater.update_registers(edit self, book: Book, now: Instant) {
 
   // The command is run at most once, with just what's planned, and only if there's something to do.
   spec present = resolve.listings(due, book.changes, now)
-  claim before RegisterCommand.send(_, sent) {
+  claim before RegisterCommand.send(_, sent, _, _) {
     identical(sent, (old @registers).plan(present))
       and not (sent.is_empty() or due.is_empty() or RegisterCommand.send called)
   }
@@ -173,7 +187,7 @@ fn Updater.update_registers(edit self, book: Book, now: Instant) {
   }
 
   // After a failed run, the record allows for each item having been updated or not.
-  claim every RegisterCommand.send(_, sent) failed _ {
+  claim every RegisterCommand.send(_, sent, _, _) failed _ {
     every name: Name, real: Listing? {
       if (old @registers).may_show(name, real) {
         @registers.may_show(name, real) and @registers.may_show(name, sent.outcome(name, real))
@@ -190,7 +204,7 @@ fn Updater.update_registers(edit self, book: Book, now: Instant) {
   if update.is_empty() { return }
 
   Progress.record(:sending)
-  @command.send(update) catch e {
+  @command.send(update, @mark, may_have_strays: not @registers.are_confirmed()) catch e {
     @registers.record_failure(update)
     fail e
   }
@@ -201,15 +215,28 @@ fn Updater.update_registers(edit self, book: Book, now: Instant) {
   Log.line("updated the registers: {update.set.size} set, {update.remove.size} removed")
 }
 
-fn RegisterCommand.send(self, update: Update) {
+fn RegisterCommand.send(self, update: Update, mark: Mark, may_have_strays: Bool) {
   claim before exec.run(input: line) { line == "{json.encode(update)}\n".bytes }
-  claim succeeds == (last exec.run returned run and run.status is :exited(0))
+  claim before exec.run(options: options) {
+    last Mark.limits(mark) returned limits and options.limits == limits
+  }
+
+  // An update is always tried, but counts only if no earlier run was left when it began.
+  claim exec.run called
+  claim before Mark.kill_all(_, _) { exec.run never called }
+  claim succeeds
+    == ((last exec.run returned run and run.status is :exited(0))
+      and (not may_have_strays or last Mark.kill_all(mark, _) returned true))
+
+  // An edit can come just as one wait begins, and then has to sit through the next round's too.
+  is_alone = not may_have_strays or mark.kill_all(min(@timeout / 2, longest_wait_for_strays))
 
   options = exec.Start {
     output: :inherit,
     error: :inherit,
     // Nothing that the command starts may outlive it, and go on to overwrite a later update.
     group: :tree(0s),
+    limits: mark.limits(),
     input_permit: exec.any_input(),
   }
 
@@ -221,7 +248,7 @@ fn RegisterCommand.send(self, update: Update) {
   }
 
   match ended.status {
-    :exited(0) => {}
+    :exited(0) => if not is_alone { fail error.other("an earlier run may still be going") }
     :exited(code) => fail error.other("the command exited with {code}")
     else => fail error.other("the command was killed")
   }

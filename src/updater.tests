@@ -158,3 +158,23 @@ test "status says whether the registers are up to date" {
     expect ask("status") == "the registers are up to date"
   })
 }
+
+test "while an earlier run can't be ruled out, updates go on, but the registers aren't up to date" {
+  on_machine(() => {
+    // The processes can't be listed if this is a file.
+    write_file("/proc", "")
+    _ = open_branch()
+    expect sent() == ["whole: soup 6.50, sandwich 9.00, tea 2.00"]
+    _ = ask("withdraw soup --by hq")
+    expect sent() == ["whole: soup 6.50 off, sandwich 9.00, tea 2.00"]
+    wait(5m)
+    expect ask("status").ends_with(": an earlier run may still be going")
+
+    // That run may have altered the registers at any time until now.
+    _ = sent()
+    scenarios.remove_file("/proc")
+    wait(30s)
+    expect sent() == ["whole: soup 6.50 off, sandwich 9.00, tea 2.00"]
+    expect ask("status") == "the registers are up to date"
+  })
+}
