@@ -38,6 +38,7 @@ None.
 - Neither a boundary nor an edit interrupts the register command, since frequent edits could then keep any run from finishing. So with a slow command, an offer can reach the registers after it has ended, and stay until the next run finishes. Head office's new bounds and withdrawals wait in the same way.
 - What's left of a killed run goes on until the next update, which comes at once after an edit or a restart, and otherwise with the retry. It then gets SIGKILL, with no warning, and is waited for up to a second, or half of `--timeout` if that's less.
 - The umask is respected. Under umask 077 the folder that the daemon makes is private, so staff and a separate head office user can't connect until its mode is changed.
+- The daemon makes a missing folder only if the one above it exists, and `sub/.` needs `sub`. A register command that's inside the daemon's folder is never run, and `status` says that access is denied.
 - An explanation has no limit, and updates wait while it's written. Explaining all of 150,000 items under ten menu-wide changes takes about 2 seconds and 700 MB, and grows with each such change.
 - A percentage discount rounds the price down to the cent.
 - A discount of 0 exempts an item from a wider discount.
