@@ -2,7 +2,7 @@
 import json { Json }
 import ./changes { Change, Effect, Scope }
 import ./hours { Hours }
-import ./menu { Item, Menu, Name, ScheduledMenu, offers }
+import ./menu { Item, Menu, Name, ScheduledMenu }
 import ./refusal { refuse }
 
 pub type Book {
@@ -89,11 +89,18 @@ pub fn Book.file_at(self, moment: Moment) -> read Menu {
   if @scheduled_at(moment) is some(entry) { entry.menu } else { @base_menu }
 }
 
+// This doesn't call `says_yes`, so that a slip there can't change the claims as well.
+spec fn offers(menu: Menu, name: Name) -> Bool {
+  menu.get(name) is some(item) and item.is_available
+}
+
+fn says_yes(file: Menu, name: Name) -> Bool { file.get(name)?.is_available else false }
+
 // A withdrawal lasts until a file takes over that came after it, and that offers the item.
 pub fn Book.is_withdrawn(self, name: Name, moment: Moment) -> Bool {
   last_id = @withdrawals.get(name) else return false
   not @scheduled.any(
-    entry => entry.id > last_id and entry.starts <= moment and offers(entry.menu, name)
+    entry => entry.id > last_id and entry.starts <= moment and says_yes(entry.menu, name)
   )
 }
 
@@ -171,7 +178,7 @@ pub fn Book.publish(edit self, take menu: Menu, now: Moment) {
   claim if succeeds { @has_ended_withdrawals(old self, old menu, now, now) }
 
   check_items(menu)
-  @withdrawals.retain((name, _) => not offers(menu, name))
+  @withdrawals.retain((name, _) => not says_yes(menu, name))
   @replace_due_menus(menu, now)
 }
 

@@ -22,8 +22,6 @@ pub Item is Json { is_available as "available" }
 // The items by name, in head office's order.
 pub type Menu = Map<Name, Item>
 
-pub fn offers(menu: Menu, name: Name) -> Bool { menu.get(name) is some(item) and item.is_available }
-
 // A menu that replaces head office's whole menu at `starts`.
 pub data ScheduledMenu { id: Int, menu: Menu, starts: Moment, author: Name }
 
