@@ -57,7 +57,8 @@ fn Mark.kill_if_marked(self, pid: Int) -> Verdict {
   require pid > 1
 
   // The start time is read before the mark, so a process that reuses the id isn't signaled.
-  claim before Mark.is_on(_, _) { Machine.process(pid) returned _ }
+  claim before Machine.process(_) { Mark.is_on never called }
+  claim ProcessControl.signal never called and ProcessControl.signal_group never called
   claim before ProcessControl.signal_exact(signaled, start_time, _) {
     signaled == pid
       and last Mark.is_on(_, pid) returned true
