@@ -600,6 +600,16 @@ test "withdrawals that arrive at once, among other edits, are all accepted and n
   })
 }
 
+test "if a publish and a withdrawal arrive at once, the item is on sale only if the reply says so" {
+  on_machine(() => {
+    _ = open_branch()
+    commands: List<Text> = ["publish menu.csv --by hq", "withdraw soup --by hq"]
+    replies = simulate(only: [], () => tasks.map(commands, command => ask(command)))
+    wait(1m)
+    expect registers_show().has("soup 6.50 available") == replies[0].contains("offered again: soup")
+  })
+}
+
 test "whatever fails, a confirmed change is kept, and the registers end up showing the menu" {
   on_machine(() => {
     process = open_branch()
