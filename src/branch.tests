@@ -34,6 +34,12 @@ pub fn start_daemon(options: Str = "") -> HostProcess {
   process
 }
 
+// Kills the daemon, as a crash would, and starts another.
+pub fn restart(process: HostProcess, options: Str = "") -> HostProcess {
+  process.signal(:kill)
+  start_daemon(options)
+}
+
 // Runs a command that has to succeed, and returns what it printed.
 pub fn ask(arguments: Str) -> Text {
   result = run_command(arguments)
@@ -43,6 +49,28 @@ pub fn ask(arguments: Str) -> Text {
 
 pub fn expect_refusal(arguments: Str, reason: Str) {
   expect run_command(arguments) == CommandResult { exit_code: 1, stderr: "menu: {reason}\n" }
+}
+
+pub data PreviewRow { item: Text, price: Text, availability: Text }
+
+pub fn preview_rows(options: Str) -> List<PreviewRow> {
+  ask("preview {options}").lines()[1..].map(line => {
+    [item, price, availability] = line.words().list() else panic("a row has three columns")
+    PreviewRow { item, price, availability }
+  })
+}
+
+// Kills the daemon, and replaces `good` in its book with `bad`. The next daemon has to refuse that
+// book, and leave it alone.
+pub fn expect_damage_refused(process: HostProcess, good: Str, bad: Str) {
+  process.signal(:kill)
+  saved = scenarios.read_file("branch/book.json") else panic("the book was saved")
+  damaged = saved.replace(good, bad)
+  scenarios.write_file("branch/book.json", damaged)
+
+  restarted = start_command("serve --run till")
+  expect restarted.wait_for_exit(1s) == 3 and restarted.stderr().contains("book.json is damaged")
+  expect scenarios.read_file("branch/book.json") == damaged
 }
 
 pub fn open_branch() -> HostProcess {
@@ -57,6 +85,15 @@ pub fn open_branch_at(now: Str) -> HostProcess {
   wait(1s)
   scenarios.move_clock((time.parse(now) else panic("that's a time")) - Clock.now())
   process
+}
+
+// The scene begins on 2027-01-07 at 21:22:11 UTC, once the registers have menu.csv.
+pub fn on_thursday_night(scene: fn(HostProcess)) {
+  on_machine(() => {
+    process = open_branch_at("2027-01-07T21:22:11Z")
+    _ = sent()
+    scene(process)
+  })
 }
 
 pub type Trouble = fails_late | slow | hangs

@@ -4,7 +4,10 @@ import tasks
 import server/scenarios {
   move_clock, power_loss, remove_file, run_command, set_disk_fault, wait, write_file,
 }
-import ./branch { FakeTills, Tills, ask, menu_csv, on_machine, open_branch, start_daemon }
+import ./branch {
+  FakeTills, Tills, ask, menu_csv, on_machine, on_thursday_night, open_branch, preview_rows,
+  restart, start_daemon,
+}
 
 with scenarios, Tills = FakeTills.new()
 
@@ -25,7 +28,7 @@ fn registers_show() -> List<Text> {
 }
 
 fn previewed(options: Str = "") -> List<Text> {
-  ask("preview {options}").lines()[1..].map(line => line.words().list().join(" ")).sorted()
+  preview_rows(options).map(row => "{row.item} {row.price} {row.availability}").sorted()
 }
 
 // Leaves out the heading, and the wording of each change after its number.
@@ -697,8 +700,7 @@ test "after a save fails, the daemon goes by what a restart would find" {
     wait(1s)
     expect previewed().has(tea) and registers_show().has(tea)
 
-    process.signal(:kill)
-    _ = start_daemon()
+    _ = restart(process)
     expect previewed().has(tea)
   })
 }
@@ -716,8 +718,7 @@ test "after a save fails, the log describes the edit only if it took effect" {
 
   // The file is replaced between a save's two syncs.
   (good_syncs, is_replaced) = each((0, false), (1, true))
-  on_machine(() => {
-    process = branch.open_branch_at("2027-01-07T21:22:11Z")
+  on_thursday_night(process => {
     if command.starts_with("cancel") { _ = ask("price 3 --item tea --until 06:00 --by ann") }
     write_file("menu.csv", menu_csv.replace("tea", "coffee"))
     wait(1s)

@@ -1,14 +1,11 @@
 // These tests run the real main, as the daemon and as its clients, on a simulated machine.
-import server/scenarios {
-  CommandResult, HostProcess, read_file, run_command, start_command, wait, write_file,
-}
+import server/scenarios { CommandResult, read_file, run_command, wait, write_file }
 import ./branch {
-  FakeTills, Tills, ask, expect_refusal, on_machine, open_branch, open_branch_at, start_daemon,
+  FakeTills, Tills, ask, expect_damage_refused, expect_refusal, on_machine, on_thursday_night,
+  open_branch, open_branch_at, restart, start_daemon,
 }
 
 with scenarios, Tills = FakeTills.new()
-
-const thursday_night = "2027-01-07T21:22:11Z"
 
 test "head office's menu is saved, and the daemon stops at SIGTERM" {
   on_machine(() => {
@@ -29,8 +26,7 @@ test "only head office's user may publish" {
 
 test "another user can add and cancel changes, but can't alter head office's menu" {
   on_machine(() => {
-    open_branch().signal(:kill)
-    _ = start_daemon("--head-office-user 4321")
+    _ = restart(open_branch(), "--head-office-user 4321")
     _ = Tills.take_updates()
     saved = read_file("branch/book.json")
     explained = ask("explain --at 10:00")
@@ -130,14 +126,7 @@ test "a book whose ids are repeated, out of order or ahead of the count is damag
     process = open_branch()
     _ = ask("sold-out --item soup --until 1h --by bo")
     _ = ask("sold-out --item tea --until 1h --by bo")
-    process.signal(:kill)
-
-    saved = read_file("branch/book.json") else panic("the book was saved")
-    damaged = saved.replace(`"id":2`, each(`"id":1`, `"id":0`, `"id":3`))
-    write_file("branch/book.json", damaged)
-    restarted = start_command("serve --run till")
-    expect restarted.wait_for_exit(1s) == 3 and restarted.stderr().contains("book.json is damaged")
-    expect read_file("branch/book.json") == damaged
+    expect_damage_refused(process, `"id":2`, each(`"id":1`, `"id":0`, `"id":3`))
   })
 }
 
@@ -165,8 +154,7 @@ test "each kind of change is confirmed in words, and outlasts a restart" {
         + "  during its own hours, it overrides: #1 12.5% off category lunch, mon,fri 11:30-14:00, by ann"
     expect process.stderr().contains("added #2 soup sold out")
 
-    process.signal(:kill)
-    _ = start_daemon()
+    _ = restart(process)
     expect ask("cancel 2 --by ann")
       == "ann canceled #2 soup sold out, until Tue 2027-03-02 06:00 UTC, by bo"
     expect_refusal("cancel 2 --by ann", "there's no change 2, or it's already over")
@@ -298,8 +286,7 @@ test "an option that's given twice is a wrong command line, and changes nothing"
 }
 
 test "a change from the present minute begins at once" {
-  on_machine(() => {
-    _ = open_branch_at(thursday_night)
+  on_thursday_night(_ => {
     expect ask("discount 10% --item soup --from 21:22 --until 2h --by bo")
       == "added #1 10% off soup, from Thu 2027-01-07 21:22 UTC until Thu 2027-01-07 23:22 UTC, by bo"
     wait(1s)
@@ -319,8 +306,7 @@ test "in a repeated hour, the present minute is the one that's running" {
 }
 
 test "a preview or an explanation at the present minute is for now" {
-  on_machine(() => {
-    _ = open_branch_at(thursday_night)
+  on_thursday_night(_ => {
     for command in ["preview", "explain"] {
       expect ask("{command} --at 21:22") == ask(command)
       expect ask("{command} --at 2027-01-07T21:22") == ask(command)
@@ -329,8 +315,7 @@ test "a preview or an explanation at the present minute is for now" {
 }
 
 test "the minute before, a time with seconds and an end aren't taken for the present minute" {
-  on_machine(() => {
-    _ = open_branch_at(thursday_night)
+  on_thursday_night(_ => {
     expect ask("discount 10% --item soup --from 21:21 --until 2h --by bo")
       == "added #1 10% off soup, from Fri 2027-01-08 21:21 UTC until Fri 2027-01-08 23:21 UTC, by bo"
     expect ask("sold-out --item tea --until 21:22 --by bo")
@@ -344,8 +329,7 @@ test "the minute before, a time with seconds and an end aren't taken for the pre
 }
 
 test "the author and the log are told which changes a new one overrides" {
-  on_machine(() => {
-    process = open_branch_at(thursday_night)
+  on_thursday_night(process => {
     for change in [
       "discount 20% --category lunch",
       "sold-out --item soup",

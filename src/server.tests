@@ -4,7 +4,10 @@ import time
 import server/scenarios {
   HostProcess, move_clock, read_file, remove_file, set_disk_fault, wait, write_file,
 }
-import ./branch { FakeTills, Tills, ask, expect_refusal, on_machine, sent, start_daemon }
+import ./branch {
+  FakeTills, Tills, ask, expect_damage_refused, expect_refusal, on_machine, on_thursday_night,
+  preview_rows, restart, sent, start_daemon,
+}
 
 with scenarios, Tills = FakeTills.new()
 
@@ -19,9 +22,7 @@ const noon_menu = "#1 menu of 3 items, from Fri 2027-01-08 12:00 UTC, by hq"
 
 // The scene begins on Thursday night, with next.csv scheduled for noon on Friday.
 fn with_noon_menu(scene: fn(HostProcess)) {
-  on_machine(() => {
-    process = branch.open_branch_at("2027-01-07T21:22:11Z")
-    _ = sent()
+  on_thursday_night(process => {
     write_file("next.csv", next_csv)
     write_file("soup.csv", branch.menu_csv.lines()[..2].join("\n"))
     expect ask("publish next.csv --from 12:00 --by hq") == "scheduled {noon_menu}\n  dropped: tea"
@@ -37,7 +38,7 @@ fn wait_until_friday(time_of_day: Str) {
 }
 
 fn prices_at(at: Str) -> Text {
-  ask("preview --at {at}").lines()[1..].map(line => line.words().list()[..2].join(" ")).join(", ")
+  preview_rows("--at {at}").map(row => "{row.item} {row.price}").join(", ")
 }
 
 test "a scheduled menu takes over at its time, even if nothing can be saved" {
@@ -93,8 +94,7 @@ test "scheduling forgets the menus that have been replaced, and keeps the one in
     expect read_file("branch/book.json") is some(saved) and not saved.contains("tea")
 
     _ = sent()
-    process.signal(:kill)
-    _ = start_daemon()
+    _ = restart(process)
     expect sent() == ["whole: soup 7.50, sandwich 10.00, pie 4.00"]
   })
 }
@@ -176,16 +176,14 @@ test "a plain publish leaves a waiting menu alone, and replaces one that has tak
     expect ask("publish menu.csv {each("", "--from 2027-01-08T11:00")} --by hq")
       == "hq published a menu of 3 items\n  dropped: pie"
     expect sent() == ["soup 6.50, sandwich 9.00, tea 2.00, -pie"]
-    process.signal(:kill)
-    _ = start_daemon()
+    _ = restart(process)
     expect sent() == ["whole: soup 6.50, sandwich 9.00, tea 2.00"]
   })
 }
 
 test "only head office may schedule or cancel a menu" {
   with_noon_menu(process => {
-    process.signal(:kill)
-    _ = start_daemon("--head-office-user 4321")
+    _ = restart(process, "--head-office-user 4321")
     saved = read_file("branch/book.json")
     expect_refusal("cancel 1 --by hq", "only head office's user may cancel a menu")
     expect_refusal(
@@ -203,8 +201,7 @@ test "a canceled menu never takes over, even after a restart" {
   with_noon_menu(process => {
     expect ask("cancel 1 --by hq") == "hq canceled {noon_menu}"
     expect process.stderr().contains("hq canceled {noon_menu}\n")
-    process.signal(:kill)
-    _ = start_daemon()
+    _ = restart(process)
     expect ask("changes") == "no changes"
     wait_until_friday("12:00:00")
     expect sent() == ["whole: soup 6.50, sandwich 9.00, tea 2.00"]
@@ -329,12 +326,7 @@ test "a book whose menus share an id or a moment, or are out of order, is damage
   with_noon_menu(process => {
     _ = ask("publish soup.csv --from 13:00 --by hq")
     _ = ask("sold-out --item soup --until 1h --by bo")
-    process.signal(:kill)
-
-    saved = read_file("branch/book.json") else panic("the book was saved")
-    write_file("branch/book.json", saved.replace(good, bad))
-    restarted = scenarios.start_command("serve --run till")
-    expect restarted.wait_for_exit(1s) == 3 and restarted.stderr().contains("book.json is damaged")
+    expect_damage_refused(process, good, bad)
   })
 }
 
@@ -414,11 +406,6 @@ test "a withdrawal that a scheduled menu has ended stays over once that menu is 
 test "a book whose withdrawal is ahead of the count of ids is damaged" {
   with_noon_menu(process => {
     _ = ask("withdraw soup --by hq")
-    process.signal(:kill)
-
-    saved = read_file("branch/book.json") else panic("the book was saved")
-    write_file("branch/book.json", saved.replace(`"soup":1`, `"soup":2`))
-    restarted = scenarios.start_command("serve --run till")
-    expect restarted.wait_for_exit(1s) == 3 and restarted.stderr().contains("book.json is damaged")
+    expect_damage_refused(process, `"soup":1`, `"soup":2`)
   })
 }

@@ -1,6 +1,9 @@
 // Tests of withdrawing one item, through the real main.
-import server/scenarios { HostProcess, read_file, run_command, wait, write_file }
-import ./branch { FakeTills, Tills, ask, expect_refusal, menu_csv, on_machine, sent, start_daemon }
+import server/scenarios { read_file, run_command, wait, write_file }
+import ./branch {
+  FakeTills, Tills, ask, expect_refusal, menu_csv, on_machine, on_thursday_night, preview_rows,
+  restart, sent, start_daemon,
+}
 
 with scenarios, Tills = FakeTills.new()
 
@@ -10,25 +13,9 @@ const monday = "2027-01-11T06:00"
 const tuesday = "2027-01-12T06:00"
 const monday_menu = "#1 menu of 3 items, from Mon 2027-01-11 06:00 UTC, by hq"
 
-fn on_thursday_night(scene: fn(HostProcess)) {
-  on_machine(() => {
-    process = branch.open_branch_at("2027-01-07T21:22:11Z")
-    _ = sent()
-    scene(process)
-  })
-}
-
-fn restart(process: HostProcess) {
-  process.signal(:kill)
-  _ = start_daemon()
-}
-
 // Returns the items that a preview has as unavailable.
 fn off_sale(at: Str) -> List<Text> {
-  ask("preview --at {at}")
-    .lines()
-    .filter(row => row.ends_with(" unavailable"))
-    .map(row => Text(row.cut(' ').0))
+  preview_rows("--at {at}").filter(row => row.availability == "unavailable").map(row => row.item)
 }
 
 test "a withdrawal is logged and sent, can be repeated, and isn't a change" {
@@ -92,8 +79,7 @@ test "an unknown item or another user is refused, and nothing is saved, logged o
     ("--head-office-user 4321", "soup", "only head office's user may withdraw an item"),
   )
   on_thursday_night(first => {
-    first.signal(:kill)
-    process = start_daemon(options)
+    process = restart(first, options)
     _ = sent()
     (saved, logged) = (read_file("branch/book.json"), process.stderr())
     expect_refusal("withdraw {item} --by hq", reason)
@@ -127,7 +113,7 @@ test "an item that's only on a waiting menu can be withdrawn" {
     expect process.stderr().count("hq withdrew pie\n") == 1
     expect sent() == []
 
-    if each(false, true) { restart(process) }
+    if each(false, true) { _ = restart(process) }
     expect not ask("preview").contains("pie")
     expect ask("preview --at {monday}").lines()[1..] == [
       "soup      6.50  available",
@@ -154,7 +140,7 @@ test "a publish ends a withdrawal for the menus that were already waiting too" {
       """
     expect process.stderr().count("{reply}\n") == 1
 
-    if each(false, true) { restart(process) }
+    if each(false, true) { _ = restart(process) }
     expect off_sale("0s") == [] and off_sale(monday) == []
     expect not ask("publish menu.csv --by hq").contains("offered again")
   })
@@ -170,7 +156,7 @@ test "a later file ends a withdrawal at its time, unless it's canceled or the wi
         still to come: {monday_menu}
       """
 
-    if each(false, true) { restart(process) }
+    if each(false, true) { _ = restart(process) }
     expect off_sale(friday) == ["soup"] and off_sale(saturday) == [] and off_sale(monday) == []
     _ = ask(each("cancel 2 --by hq", "withdraw soup --by hq"))
     for day in [friday, saturday, monday] { expect off_sale(day) == ["soup"] }
@@ -223,7 +209,7 @@ const marked_book = `{"menu":`
 test "a withdrawal that an earlier version saved still holds" {
   on_thursday_night(process => {
     write_file("branch/book.json", marked_book)
-    restart(process)
+    _ = restart(process)
     expect sent() == ["whole: soup 6.50 off, sandwich 9.00, tea 2.00"]
     expect off_sale("0s") == ["soup"] and off_sale(monday) == ["soup"]
   })
