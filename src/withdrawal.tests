@@ -1,9 +1,10 @@
 // Tests of withdrawing one item, through the real main.
 import server/scenarios { read_file, run_command, wait, write_file }
 import ./branch {
-  FakeTills, Tills, ask, expect_refusal, menu_csv, on_machine, on_thursday_night, preview_rows,
-  restart, sent, start_daemon,
+  FakeTills, Tills, ask, expect_damage_refused, expect_refusal, menu_csv, on_machine,
+  on_thursday_night, preview_rows, restart, sent, start_daemon,
 }
+import ./friday_noon { next_csv, noon_menu, wait_until_friday, with_noon_menu }
 
 with scenarios, Tills = FakeTills.new()
 
@@ -191,6 +192,86 @@ test "each file that would end a withdrawal says so, in its own order, until one
 
     scenarios.move_clock(9h)
     expect ask("publish menu.csv --from {monday} --by hq").lines().size == 1
+  })
+}
+
+test "a menu that was scheduled before a withdrawal doesn't put the item back on sale" {
+  with_noon_menu(_ => {
+    expect ask("withdraw soup --by hq") == "hq withdrew soup"
+    expect sent() == ["soup 6.50 off"]
+    expect ask("changes") == "waiting  {noon_menu}"
+    expect ask("explain soup --at 12:00").ends_with("head office has withdrawn it")
+    wait_until_friday("12:00:00")
+    expect sent() == ["soup 7.50 off, sandwich 10.00, pie 4.00, -tea"]
+  })
+}
+
+test "an item that's only on a replaced menu can't be withdrawn, and no menu gains an item" {
+  with_noon_menu(_ => {
+    _ = ask("withdraw tea --by hq")
+    expect sent() == ["tea 2.00 off"]
+    wait_until_friday("12:00:00")
+    expect sent() == ["soup 7.50, sandwich 10.00, pie 4.00, -tea"]
+    expect_refusal("withdraw tea --by hq", "the menu has no item named tea")
+    _ = ask("withdraw pie --by hq")
+    expect sent() == ["pie 4.00 off"]
+  })
+}
+
+test "setting the clock back to an older menu doesn't undo a withdrawal" {
+  with_noon_menu(_ => {
+    wait_until_friday("12:30:00")
+    _ = sent()
+    _ = ask("withdraw soup --by hq")
+    expect sent() == ["soup 7.50 off"]
+    wait_until_friday("08:00:00")
+    expect sent() == ["soup 6.50 off, sandwich 9.00, tea 2.00, -pie"]
+  })
+}
+
+test "a menu that's scheduled after the last withdrawal offers the item again, at its time" {
+  (is_repeated, updates) = each((false, "soup 6.50"), (true, ""))
+  with_noon_menu(_ => {
+    _ = ask("withdraw soup --by hq")
+    expect ask("publish menu.csv --from 09:00 --by hq").starts_with("scheduled #2 ")
+    if is_repeated { _ = ask("withdraw soup --by hq") }
+    expect sent() == ["soup 6.50 off"]
+    wait_until_friday("09:00:00")
+    expect sent().join("; ") == updates
+  })
+}
+
+test "a waiting menu goes by its own row once a publish has ended the withdrawal" {
+  with_noon_menu(_ => {
+    _ = ask("withdraw soup --by hq")
+    _ = sent()
+    expect ask("publish menu.csv --by hq").ends_with("still to come: {noon_menu}")
+    expect sent() == ["soup 6.50"]
+    if each(false, true) {
+      _ = ask("cancel 1 --by hq")
+      _ = ask("publish next.csv --from 12:00 --by hq")
+    }
+
+    wait_until_friday("12:00:00")
+    expect sent() == ["soup 7.50, sandwich 10.00, pie 4.00, -tea"]
+  })
+}
+
+test "a withdrawal that a scheduled menu has ended stays over once that menu is forgotten" {
+  with_noon_menu(_ => {
+    _ = ask("withdraw soup --by hq")
+    _ = ask("publish menu.csv --from 09:00 --by hq")
+    wait_until_friday("10:00:00")
+    write_file("no.csv", next_csv.replace("9.00,yes", "9.00,no"))
+    _ = ask("publish no.csv {each("", "--from 11:00")} --by hq")
+    expect ask("explain soup --at 12:00").ends_with("head office offers it")
+  })
+}
+
+test "a book whose withdrawal is ahead of the count of ids is damaged" {
+  with_noon_menu(process => {
+    _ = ask("withdraw soup --by hq")
+    expect_damage_refused(process, `"soup":1`, `"soup":2`)
   })
 }
 
