@@ -60,6 +60,11 @@ pub fn preview_rows(options: Str) -> List<PreviewRow> {
   })
 }
 
+// Returns a preview in the same form as `registers_show`.
+pub fn previewed(options: Str = "") -> List<Text> {
+  preview_rows(options).map(row => "{row.item} {row.price} {row.availability}").sorted()
+}
+
 // Kills the daemon, and replaces `good` in its book with `bad`. The next daemon has to refuse that
 // book, and leave it alone.
 pub fn expect_damage_refused(process: HostProcess, good: Str, bad: Str) {
@@ -127,6 +132,22 @@ pub fn sent() -> List<Text> {
     (if update.is_whole_menu { "whole: " } else { "" })
       + (set + update.remove.map(name => "-{name}")).join(", ")
   })
+}
+
+// Replays every update, as a register would, and returns a sorted line for each item.
+pub fn registers_show() -> List<Text> {
+  var items = Map<Text, Text>()
+  for line in Tills.updates() {
+    update = json.parse(line)
+    if update.at("whole_menu").bool() { items.clear() }
+    for name in update.at("remove").items() { items.swap_remove(name.text()) }
+    for json.Member { name, value: listing } in update.at("set").entries() {
+      status = if listing.at("available").bool() { "available" } else { "unavailable" }
+      items[name] = "{name} {listing.at("price").json()} {status}"
+    }
+  }
+
+  items.values().sorted()
 }
 
 // The register command. Even when it goes on to fail, it has applied the update.

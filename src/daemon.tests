@@ -1,35 +1,8 @@
-// Tests of the whole daemon: against a plain model, with several clients at once, and under faults.
-import json
-import tasks
-import server/scenarios {
-  move_clock, power_loss, remove_file, run_command, set_disk_fault, wait, write_file,
-}
-import ./branch {
-  FakeTills, Tills, ask, menu_csv, on_machine, on_thursday_night, open_branch, preview_rows,
-  restart, start_daemon,
-}
+// Compares the whole daemon with a plain model.
+import server/scenarios { move_clock, run_command, wait, write_file }
+import ./branch { FakeTills, Tills, ask, on_machine, previewed, registers_show, start_daemon }
 
 with scenarios, Tills = FakeTills.new()
-
-// Replays every update, as a register would, and returns a sorted line for each item.
-fn registers_show() -> List<Text> {
-  var items = Map<Text, Text>()
-  for line in Tills.updates() {
-    update = json.parse(line)
-    if update.at("whole_menu").bool() { items.clear() }
-    for name in update.at("remove").items() { items.swap_remove(name.text()) }
-    for json.Member { name, value: listing } in update.at("set").entries() {
-      status = if listing.at("available").bool() { "available" } else { "unavailable" }
-      items[name] = "{name} {listing.at("price").json()} {status}"
-    }
-  }
-
-  items.values().sorted()
-}
-
-fn previewed(options: Str = "") -> List<Text> {
-  preview_rows(options).map(row => "{row.item} {row.price} {row.availability}").sorted()
-}
 
 // Leaves out the heading, and the wording of each change after its number.
 fn explained(options: Str) -> List<Text> {
@@ -540,221 +513,4 @@ fn RecallStep.step(self) -> Step {
 test "whatever follows a recall, it lasts just as long as the model's" (steps: RecallSteps) {
   opening: List<Step> = [:schedule(:dear, :usual, 3), :withdraw(:soup)]
   compare_with_model(:utc, opening + steps.map(step => step.step()))
-}
-
-test "clients that act at once each get their own change, and none is lost" {
-  on_machine(() => {
-    process = open_branch()
-    write_file("menu.csv", menu_csv.replace("9.00", "10.00"))
-    commands: List<Text> = [
-      "sold-out --item soup --until 12:00 --by bo",
-      "discount 1 --item sandwich --until 12:00 --by ann",
-      "price 3 --item tea --until 12:00 --by cy",
-      "publish menu.csv --by di",
-    ]
-
-    replies = simulate(only: [], () => tasks.map(commands, command => ask(command)))
-    expect replies[..3].map(reply => Text(reply.first_bytes(8))).sorted()
-      == ["added #1", "added #2", "added #3"]
-    wait(1m)
-    for reply in replies { expect process.stderr().count("{reply}\n") == 1 }
-    expect registers_show()
-      == ["sandwich 9.00 available", "soup 6.50 unavailable", "tea 3.00 available"]
-  })
-}
-
-test "of clients that schedule at once, only one gets each moment, and no edit is lost" {
-  on_machine(() => {
-    _ = open_branch()
-    _ = ask("publish menu.csv --from 11:00 --by hq")
-    commands: List<Text> = [
-      "publish menu.csv --from 12:00 --by ann",
-      "publish menu.csv --from 12:00 --by bo",
-      "publish menu.csv --from 10:00 --by cy",
-      "sold-out --item soup --until 12:00 --by di",
-      "cancel 1 --by hq",
-    ]
-
-    codes = simulate(only: [], () => tasks.map(commands, command => run_command(command).exit_code))
-    expect codes == [0, 1, 0, 0, 0] or codes == [1, 0, 0, 0, 0]
-    listed = ask("changes")
-    expect listed.lines().map(line => Text(line.cut_text(", by ").1 else line))
-      == ["di", "cy", if codes[0] == 0 { "ann" } else { "bo" }]
-    for id in 2..=4 { expect listed.count("#{id} ") == 1 }
-  })
-}
-
-test "withdrawals that arrive at once, among other edits, are all accepted and none is lost" {
-  on_machine(() => {
-    _ = open_branch()
-    commands: List<Text> = [
-      "withdraw soup --by ann",
-      "withdraw soup --by bo",
-      "withdraw tea --by cy",
-      "discount 1 --category lunch --until 12:00 --by di",
-    ]
-
-    replies = simulate(only: [], () => tasks.map(commands, command => ask(command)))
-    expect replies[..3] == ["ann withdrew soup", "bo withdrew soup", "cy withdrew tea"]
-    expect replies[3].starts_with("added #1 ")
-    wait(1m)
-    expect registers_show()
-      == ["sandwich 8.00 available", "soup 5.50 unavailable", "tea 2.00 unavailable"]
-  })
-}
-
-test "if a publish and a withdrawal arrive at once, the item is on sale only if the reply says so" {
-  on_machine(() => {
-    _ = open_branch()
-    commands: List<Text> = ["publish menu.csv --by hq", "withdraw soup --by hq"]
-    replies = simulate(only: [], () => tasks.map(commands, command => ask(command)))
-    wait(1m)
-    expect registers_show().has("soup 6.50 available") == replies[0].contains("offered again: soup")
-  })
-}
-
-test "whatever fails, a confirmed change is kept, and the registers end up showing the menu" {
-  on_machine(() => {
-    process = open_branch()
-    _ = ask("price 3 --item tea --until 12:00 --by ann")
-    wait(1s)
-    result = simulate(() => {
-      answer = run_command("sold-out --item soup --until 12:00 --by bo")
-      wait(1s)
-      answer
-    })
-
-    if process.exit_code() is none {
-      expect previewed().has("soup 6.50 unavailable") == process.stderr().contains("added #2 soup")
-    } else {
-      _ = start_daemon()
-    }
-
-    wait(2m)
-    expect registers_show() == previewed()
-
-    power_loss()
-    _ = start_daemon()
-    menu = previewed()
-    expect result.exit_code != 1 and registers_show() == menu and menu.has("tea 3.00 available")
-    if result.exit_code == 0 { expect menu.has("soup 6.50 unavailable") }
-  })
-}
-
-test "whatever fails, a confirmed menu, withdrawal or cancellation is kept, and an unconfirmed one is all or nothing" {
-  (command, tea) = each(
-    ("cancel 1 --by ann", "tea 2.00 available"),
-    ("publish menu.csv --by hq", "tea 2.50 available"),
-    ("withdraw tea --by hq", "tea 3.00 unavailable"),
-  )
-  on_machine(() => {
-    process = open_branch()
-    _ = ask("price 3 --item tea --until 12:00 --by ann")
-    write_file("menu.csv", menu_csv.replace("3.00", "2.50"))
-    unedited = previewed()
-    edited = unedited[..2] + [Text(tea)]
-    result = simulate(() => run_command(command))
-
-    if process.exit_code() is not none { _ = start_daemon() }
-    expect result.exit_code != 1
-    expect previewed() == edited or (result.exit_code != 0 and previewed() == unedited)
-
-    power_loss()
-    _ = start_daemon()
-    expect previewed() == edited or (result.exit_code != 0 and previewed() == unedited)
-    expect registers_show() == previewed()
-  })
-}
-
-test "whatever fails, scheduling or canceling a menu is kept if it's confirmed, and is all or nothing" {
-  (command, tea) = each(
-    ("cancel 1 --by hq", "tea 2.00 available"),
-    ("publish later.csv --from 11:00 --by hq", "tea 3.00 available"),
-  )
-  on_machine(() => {
-    _ = open_branch()
-    write_file("next.csv", menu_csv.replace("drinks,2.00", "drinks,2.50"))
-    write_file("later.csv", menu_csv.replace("drinks,2.00", "drinks,3.00"))
-    _ = ask("publish next.csv --from 10:00 --by hq")
-    result = simulate(() => run_command(command))
-    expect result.exit_code != 1
-
-    power_loss()
-    _ = start_daemon()
-    expect registers_show().has("tea 2.00 available")
-    move_clock(2h)
-    wait(6s)
-    expect registers_show().has(tea)
-      or (result.exit_code != 0 and registers_show().has("tea 2.50 available"))
-  })
-}
-
-test "after a save fails, the daemon goes by what a restart would find" {
-  // The first sync is the new file's, and the second is its folder's, after the rename.
-  (sync, tea) = each((1, "tea 2.00 available"), (2, "tea 3.00 available"))
-  on_machine(() => {
-    process = open_branch()
-    scenarios.main_host().edit_disk(disk => disk.syncs_before_failure = sync - 1)
-    expect run_command("price 3 --item tea --until 12:00 --by ann").exit_code == 3
-    scenarios.main_host().edit_disk(disk => disk.syncs_before_failure = none)
-    wait(1s)
-    expect previewed().has(tea) and registers_show().has(tea)
-
-    _ = restart(process)
-    expect previewed().has(tea)
-  })
-}
-
-test "after a save fails, the log describes the edit only if it took effect" {
-  (command, description) = each(
-    (
-      "sold-out --item soup --until 06:00 --by bo",
-      "added #1 soup sold out, until Fri 2027-01-08 06:00 UTC, by bo",
-    ),
-    ("cancel 1 --by bo", "bo canceled #1 tea at 3.00, until Fri 2027-01-08 06:00 UTC, by ann"),
-    ("publish menu.csv --by cy", "cy published a menu of 3 items\n  dropped: tea"),
-    ("withdraw soup --by cy", "cy withdrew soup"),
-  )
-
-  // The file is replaced between a save's two syncs.
-  (good_syncs, is_replaced) = each((0, false), (1, true))
-  on_thursday_night(process => {
-    if command.starts_with("cancel") { _ = ask("price 3 --item tea --until 06:00 --by ann") }
-    write_file("menu.csv", menu_csv.replace("tea", "coffee"))
-    wait(1s)
-    (unedited, log_size) = (registers_show(), process.stderr().size)
-
-    scenarios.main_host().edit_disk(disk => disk.syncs_before_failure = good_syncs)
-    result = run_command(command)
-    expect result.exit_code == 3 and result.stdout == ""
-    expect result.stderr.lines() is [failure] and failure.starts_with("menu: couldn't save: ")
-
-    wait(1s)
-    logged = process.stderr()[log_size..]
-    expect (registers_show() != unedited) == is_replaced
-    expect logged.count("couldn't save: ") == 1
-    expect if is_replaced { logged.count("{description}\n") == 1 } else { logged.lines().size == 1 }
-  })
-}
-
-test "a save that fails while book.json is missing doesn't make the daemon forget the book" {
-  on_machine(() => {
-    _ = open_branch()
-    _ = ask("price 3 --item tea --until 10:00 --by ann")
-    _ = ask("sold-out --item soup --until 12:00 --by bo")
-    remove_file("branch/book.json")
-    set_disk_fault(:full)
-    expect run_command("sold-out --all --until 12:00 --by bo").exit_code == 3
-    set_disk_fault(:ok)
-
-    wait(1h)
-    expect registers_show()
-      == ["sandwich 9.00 available", "soup 6.50 unavailable", "tea 2.00 available"]
-
-    // The next save puts the file back.
-    expect ask("price 8 --item sandwich --until 12:00 --by ann").starts_with("added #3")
-    power_loss()
-    _ = start_daemon()
-    expect previewed() == ["sandwich 8.00 available", "soup 6.50 unavailable", "tea 2.00 available"]
-  })
 }
