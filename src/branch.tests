@@ -65,6 +65,15 @@ pub fn previewed(options: Str = "") -> List<Text> {
   preview_rows(options).map(row => "{row.item} {row.price} {row.availability}").sorted()
 }
 
+pub fn prices_at(at: Str) -> Text {
+  preview_rows("--at {at}").map(row => "{row.item} {row.price}").join(", ")
+}
+
+// Returns the items that a preview has as unavailable.
+pub fn off_sale(at: Str) -> List<Text> {
+  preview_rows("--at {at}").filter(row => row.availability == "unavailable").map(row => row.item)
+}
+
 // Kills the daemon, and replaces `good` in its book with `bad`. The next daemon has to refuse that
 // book, and leave it alone.
 pub fn expect_damage_refused(process: HostProcess, good: Str, bad: Str) {

@@ -1,8 +1,8 @@
 // These tests run the real main, as the daemon and as its clients, on a simulated machine.
 import server/scenarios { CommandResult, read_file, run_command, wait, write_file }
 import ./branch {
-  FakeTills, Tills, ask, expect_damage_refused, expect_refusal, on_machine, on_thursday_night,
-  open_branch, open_branch_at, restart, start_daemon,
+  FakeTills, Tills, ask, expect_damage_refused, expect_refusal, off_sale, on_machine,
+  on_thursday_night, open_branch, open_branch_at, prices_at, restart, start_daemon,
 }
 
 with scenarios, Tills = FakeTills.new()
@@ -209,6 +209,25 @@ test "any future moment can be previewed and explained, but not a past one" {
   })
 }
 
+test "a discount of 0 exempts an item from a wider discount, until it ends" {
+  on_thursday_night(_ => {
+    _ = ask("discount 20% --category lunch --until 23:00 --by ann")
+    _ = ask("discount 0 --item soup --until 22:00 --by bo")
+    expect prices_at("21:59") == "soup 6.50, sandwich 7.20, tea 2.00"
+    expect prices_at("22:00") == "soup 5.20, sandwich 7.20, tea 2.00"
+    expect prices_at("23:00") == "soup 6.50, sandwich 9.00, tea 2.00"
+  })
+}
+
+test "equal times make a window of 24 hours, from the day on which it opens" {
+  on_thursday_night(_ => {
+    expect ask("sold-out --item tea --hours 06:00-06:00 --days fri --by bo")
+      == "added #1 tea sold out, fri 06:00-06:00, by bo"
+    expect off_sale("2027-01-08T05:59") == [] and off_sale("2027-01-08T06:00") == ["tea"]
+    expect off_sale("2027-01-09T05:59") == ["tea"] and off_sale("2027-01-09T06:00") == []
+  })
+}
+
 test "the changes are listed until they're over" {
   on_machine(() => {
     _ = open_branch()
@@ -249,6 +268,13 @@ test "the folder comes from --dir before MENU_DIR" {
     _ = start_daemon("--dir other")
     expect ask("status --dir other") == "waiting for head office's menu"
     expect run_command("status").exit_code == 3
+  })
+}
+
+test "it's a wrong command line if neither --dir nor MENU_DIR names the folder" {
+  scenarios.run(main, autostart: false, () => {
+    stderr = "menu: name the daemon's folder with --dir or MENU_DIR\n"
+    expect run_command("status") == CommandResult { exit_code: 2, stderr }
   })
 }
 

@@ -1,16 +1,12 @@
 // Tests of menus that head office schedules ahead, through the real main.
 import server/scenarios { read_file, remove_file, set_disk_fault, wait, write_file }
 import ./branch {
-  FakeTills, Tills, ask, expect_damage_refused, expect_refusal, on_machine, preview_rows, restart,
+  FakeTills, Tills, ask, expect_damage_refused, expect_refusal, on_machine, prices_at, restart,
   sent, start_daemon,
 }
 import ./friday_noon { next_csv, noon_menu, wait_until_friday, with_noon_menu }
 
 with scenarios, Tills = FakeTills.new()
-
-fn prices_at(at: Str) -> Text {
-  preview_rows("--at {at}").map(row => "{row.item} {row.price}").join(", ")
-}
 
 test "a scheduled menu takes over at its time, even if nothing can be saved" {
   with_noon_menu(process => {

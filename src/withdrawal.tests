@@ -1,8 +1,8 @@
 // Tests of withdrawing one item, through the real main.
-import server/scenarios { read_file, run_command, wait, write_file }
+import server/scenarios { move_clock, read_file, run_command, wait, write_file }
 import ./branch {
-  FakeTills, Tills, ask, expect_damage_refused, expect_refusal, menu_csv, on_machine,
-  on_thursday_night, preview_rows, restart, sent, start_daemon,
+  FakeTills, Tills, ask, expect_damage_refused, expect_refusal, menu_csv, off_sale, on_machine,
+  on_thursday_night, restart, sent, start_daemon,
 }
 import ./friday_noon { next_csv, noon_menu, wait_until_friday, with_noon_menu }
 
@@ -13,11 +13,6 @@ const saturday = "2027-01-09T06:00"
 const monday = "2027-01-11T06:00"
 const tuesday = "2027-01-12T06:00"
 const monday_menu = "#1 menu of 3 items, from Mon 2027-01-11 06:00 UTC, by hq"
-
-// Returns the items that a preview has as unavailable.
-fn off_sale(at: Str) -> List<Text> {
-  preview_rows("--at {at}").filter(row => row.availability == "unavailable").map(row => row.item)
-}
 
 test "a withdrawal is logged and sent, can be repeated, and isn't a change" {
   on_thursday_night(process => {
@@ -70,6 +65,17 @@ test "a withdrawal outlasts a crash, and ends when a file offers the item again"
     expect sent() == ["whole: soup 6.50, sandwich 9.00, tea 2.00 off"]
     expect ask("publish menu.csv --by hq") == "hq published a menu of 3 items\n  offered again: tea"
     expect sent() == ["tea 2.00"]
+  })
+}
+
+test "the daemon stops at SIGINT or SIGHUP, and the next one sends the withdrawal with the menu" {
+  on_thursday_night(process => {
+    _ = ask("withdraw soup --by hq")
+    process.signal(each(:int, :hup))
+    expect process.wait_for_exit(1s) == 0
+    _ = sent()
+    _ = start_daemon()
+    expect sent() == ["whole: soup 6.50 off, sandwich 9.00, tea 2.00"]
   })
 }
 
@@ -190,7 +196,7 @@ test "each file that would end a withdrawal says so, in its own order, until one
         == ["  offered again: soup", "  offered again: sandwich"]
     }
 
-    scenarios.move_clock(9h)
+    move_clock(9h)
     expect ask("publish menu.csv --from {monday} --by hq").lines().size == 1
   })
 }
@@ -226,6 +232,24 @@ test "setting the clock back to an older menu doesn't undo a withdrawal" {
     expect sent() == ["soup 7.50 off"]
     wait_until_friday("08:00:00")
     expect sent() == ["soup 6.50 off, sandwich 9.00, tea 2.00, -pie"]
+  })
+}
+
+test "a withdrawal returns if the clock is set back to before the menu that ended it" {
+  on_thursday_night(_ => {
+    _ = ask("withdraw soup --by hq")
+    _ = ask("publish menu.csv --from {friday} --by hq")
+    expect sent() == ["soup 6.50 off"]
+    wait_until_friday("07:00:00")
+    expect sent() == ["soup 6.50"]
+
+    move_clock(-2h)
+    wait(5s)
+    expect sent() == ["soup 6.50 off"]
+    wait_until_friday("05:59:59")
+    expect sent() == []
+    wait(1s)
+    expect sent() == ["soup 6.50"]
   })
 }
 
