@@ -1,22 +1,12 @@
 #!/usr/bin/env python3
 """Kills the built daemon, $PROGRAM, or its child, during a run of the register command."""
-import json
 import os
 import signal
-import subprocess
-import tempfile
 import time
 from concurrent.futures import ThreadPoolExecutor
 from pathlib import Path
 
-PROGRAM = os.environ["PROGRAM"]
-os.environ.update(MENU_DIR="branch", TZ="UTC")
-
-MENU = """item,category,price,min,max,available
-soup,lunch,6.50,5.00,8.00,yes
-sandwich,lunch,9.00,6.00,11.00,yes
-tea,drinks,2.00,2.00,3.00,yes
-"""
+from branch import Branch, wait_for
 
 TIMEOUT = 20
 
@@ -41,20 +31,11 @@ ESCAPES = [
 ]
 
 
-def wait_for(condition, seconds=40):
-    deadline = time.monotonic() + seconds
-    while not condition():
-        assert time.monotonic() < deadline, "timed out"
-        time.sleep(0.05)
-
-
-class Branch:
-    """A daemon in a folder of its own, whose register command runs `slow_run` once."""
+class SlowBranch(Branch):
+    """A branch whose daemon is running, and whose register command runs `slow_run` once."""
 
     def __init__(self, slow_run):
-        self.place = Path(tempfile.mkdtemp(dir=".")).resolve()
-        (self.place / "menu.csv").write_text(MENU)
-        self.write_script("till", f"if [ -e slow ]; then rm slow; {slow_run}; else cat >> updates; fi")
+        super().__init__(f"if [ -e slow ]; then rm slow; {slow_run}; else cat >> updates; fi")
         self.write_script("waiter", WAITER)
         self.write_script("hopper", HOPPER)
 
@@ -62,35 +43,12 @@ class Branch:
         self.start()
         return self
 
-    def __exit__(self, *_):
+    def __exit__(self, *failure):
         (self.place / "go").touch()
-        self.daemon.terminate()
-        self.daemon.wait()
-
-    def write_script(self, name, text):
-        # Another thread's child could inherit a file that's open here, and it then couldn't be run.
-        script = f"#!/bin/sh\n{text}\n"
-        subprocess.run(["sh", "-c", f"cat > {name} && chmod +x {name}"], input=script, text=True, cwd=self.place)
-
-    def run(self, line):
-        return subprocess.run([PROGRAM, *line.split()], cwd=self.place, capture_output=True, text=True)
-
-    def ask(self, line):
-        result = self.run(line)
-        assert result.returncode == 0, result.stderr
-        return result.stdout
+        super().__exit__(*failure)
 
     def start(self, first=""):
-        command = f'{first} exec "$PROGRAM" serve --run ./till --timeout {TIMEOUT}s 2>> log'
-        self.daemon = subprocess.Popen(command, shell=True, cwd=self.place)
-        wait_for(lambda: self.run("status").returncode == 0)
-
-    def is_up_to_date(self):
-        return self.ask("status") == "the registers are up to date\n"
-
-    def soup(self):
-        updates = [json.loads(line)["set"] for line in (self.place / "updates").read_text().splitlines()]
-        return [items["soup"] for items in updates if "soup" in items][-1]
+        return super().start(f"--timeout {TIMEOUT}s", first)
 
     def begin_slow_run(self):
         self.ask("publish menu.csv --by hq")
@@ -105,14 +63,6 @@ class Branch:
         child = Path(f"/proc/{pid}/task/{pid}/children").read_text().split()[-1]
         os.kill(int(child), signal.SIGKILL)
 
-    def kill_daemon(self):
-        self.daemon.kill()
-        self.daemon.wait()
-
-    def kill_daemon_and_restart(self):
-        self.kill_daemon()
-        self.start()
-
     def kill_both_and_restart(self):
         self.kill_child()
         self.kill_daemon_and_restart()
@@ -124,18 +74,18 @@ class Branch:
 
 
 def check_slow_run(kill):
-    with Branch("(sleep 5; cat) | cat >> updates") as branch:
+    with SlowBranch("(sleep 5; cat) | cat >> updates") as branch:
         branch.begin_slow_run()
         kill(branch)
         branch.ask("withdraw soup --by hq")
         time.sleep(10)
-        assert branch.soup() == {"price": 5, "available": False}, kill.__name__
+        assert branch.registers_show("soup") == {"price": 5, "available": False}, kill.__name__
         assert branch.is_up_to_date()
 
 
 def check_escape(kill, escape):
     """However the run got away, updates go on, and once they're up to date they stay so."""
-    with Branch(escape) as branch:
+    with SlowBranch(escape) as branch:
         branch.begin_slow_run()
         wait_for((branch.place / "ready").exists)
         kill(branch)
@@ -143,15 +93,15 @@ def check_escape(kill, escape):
         wait_for(branch.is_up_to_date, TIMEOUT)
         (branch.place / "go").touch()
         time.sleep(1)
-        assert branch.soup() == {"price": 5, "available": False}, (kill.__name__, escape)
+        assert branch.registers_show("soup") == {"price": 5, "available": False}, (kill.__name__, escape)
 
 
 def check_bystanders(kill):
     """Neither a copied branch's run, nor a process that only resembles a run, is disturbed."""
-    with Branch(ESCAPES[0]) as branch, Branch(ESCAPES[0]) as other:
+    with SlowBranch(ESCAPES[0]) as branch, SlowBranch(ESCAPES[0]) as other:
         branch.kill_daemon()
         other.kill_daemon()
-        subprocess.run(["cp", "-a", branch.place / "branch", other.place], check=True)
+        branch.shell(f"cp -a branch '{other.place}'")
         other.start()
         other.begin_slow_run()
 
@@ -169,7 +119,12 @@ def check_bystanders(kill):
         assert "weren't updated" not in (other.place / "log").read_text()
 
 
-KILLS = [Branch.kill_child, Branch.kill_both_and_restart, Branch.kill_daemon_and_restart, Branch.kill_both_and_tidy_up]
+KILLS = [
+    SlowBranch.kill_child,
+    SlowBranch.kill_both_and_restart,
+    SlowBranch.kill_daemon_and_restart,
+    SlowBranch.kill_both_and_tidy_up,
+]
 
 with ThreadPoolExecutor(8) as pool:
     checks = [pool.submit(check_slow_run, kill) for kill in KILLS[:2]]
