@@ -76,6 +76,13 @@ class Branch:
         assert self.daemon.poll() is None, "the daemon didn't start"
         return self.daemon
 
+    def open(self, options=""):
+        """Starts a daemon, publishes menu.csv, and waits until the registers have it."""
+        self.start(options)
+        self.ask("publish menu.csv --by hq")
+        wait_for(self.update_lines)
+        assert json.loads(self.update_lines()[0])["whole_menu"]
+
     @property
     def daemon(self):
         """The daemon that was started last."""
@@ -107,9 +114,22 @@ class Branch:
         file = self.place / folder / "updates"
         return file.read_text().split("\n")[:-1] if file.exists() else []
 
+    def wait_for_update(self, item, price, available=True):
+        """Waits until the last update is one that sets just this item."""
+        listing = f'{{"price":{price:.2f},"available":{json.dumps(available)}}}'
+        line = f'{{"whole_menu":false,"set":{{"{item}":{listing}}},"remove":[]}}'
+        wait_for(lambda: self.update_lines()[-1:] == [line])
+
     def registers_show(self, item):
         """Returns what the registers were last sent for this item, or None."""
         for line in reversed(self.update_lines()):
             if listing := json.loads(line)["set"].get(item):
                 return listing
         return None
+
+
+def run_checks(*checks):
+    """Calls each check with a new branch."""
+    for check in checks:
+        with Branch() as branch:
+            check(branch)
