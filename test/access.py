@@ -1,19 +1,14 @@
 #!/usr/bin/env python3
 """Checks whom the built daemon, $PROGRAM, keeps out: other users, and a second daemon."""
 import os
-import stat
 
 from branch import MENU, id_in, run_checks
 
 
-def mode_of(path):
-    return stat.S_IMODE(path.stat().st_mode)
-
-
 def check_file_modes(branch):
     branch.open()
-    assert mode_of(branch.place / "branch/socket") == 0o660
-    assert mode_of(branch.place / "branch/book.json") == 0o600
+    assert branch.mode_of("branch/socket") == 0o660
+    assert branch.mode_of("branch/book.json") == 0o600
     branch.stop()
 
 

@@ -1,6 +1,7 @@
 """What the scripts here share: a branch that runs the built program, $PROGRAM."""
 import json
 import os
+import stat
 import subprocess
 import tempfile
 import time
@@ -108,6 +109,9 @@ class Branch:
 
     def book(self):
         return (self.place / "branch/book.json").read_bytes()
+
+    def mode_of(self, path):
+        return stat.S_IMODE((self.place / path).stat().st_mode)
 
     def update_lines(self, folder="."):
         """Returns the lines that the register command has finished writing to `updates`."""
