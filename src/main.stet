@@ -9,7 +9,7 @@ import ./daemon
 import ./menu { Money, Name, Price }
 import ./protocol { Cancellation, Draft, Preview, Publication, Question, Request, Withdrawal }
 import ./refusal { Refusal, refuse }
-import ./schedule { Schedule }
+import ./times { WrittenHours }
 import ./updater { RegisterCommand }
 import ./store
 import ./server
@@ -111,7 +111,7 @@ fn Terms.scope(self) -> Scope {
 }
 
 fn Terms.request(self, effect: Effect) -> Request {
-  when = Schedule { from: @from, until: @until, hours: @hours, days: @days }
+  when = WrittenHours { from: @from, until: @until, hours: @hours, days: @days }
   :add(Draft { scope: @scope(), effect, when, author: @by })
 }
 

@@ -2,7 +2,7 @@
 import json { Json }
 import ./changes { Effect, Scope }
 import ./menu { Menu, Name }
-import ./schedule { Schedule }
+import ./times { WrittenHours }
 
 // This has room for a menu of over 100,000 items.
 pub const max_request_bytes = 16 << 20
@@ -19,7 +19,7 @@ pub type Request =
 
 pub data Publication { menu: Menu, from: Text?, author: Name }
 pub data Withdrawal { item: Name, author: Name }
-pub data Draft { scope: Scope, effect: Effect, when: Schedule, author: Name }
+pub data Draft { scope: Scope, effect: Effect, when: WrittenHours, author: Name }
 pub data Cancellation { id: Int, author: Name }
 pub data Preview { at: Text? }
 pub data Question { item: Name?, at: Text? }

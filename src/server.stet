@@ -13,7 +13,7 @@ import ./progress { Progress }
 import ./protocol { Cancellation, Draft, Publication, Reply, Request, Withdrawal }
 import ./refusal { Refusal, refuse }
 import ./report
-import ./schedule
+import ./times
 import ./store { Latest }
 import ./wording
 
@@ -83,7 +83,7 @@ spec fn Server.has_withdrawn(self, withdrawal: Withdrawal) -> Bool {
 spec fn Server.has_added(self, draft: Draft) -> Bool {
   any Book.add(book, _, _, _, _, _) returned change {
     (change.scope, change.effect, change.author) == (draft.scope, draft.effect, draft.author)
-      and (last schedule.Schedule.read(draft.when) returned hours and hours == change.hours)
+      and (last times.WrittenHours.read(draft.when) returned hours and hours == change.hours)
       and book.changes.has(change)
       and store.was_committed(@home.folder, book)
   }
@@ -194,13 +194,13 @@ fn Server.instant(self, at: Str?) -> Instant {
 
   claim if succeeds and at is some(text) {
     last Clock.now returned now
-      and last schedule.read_moment(text, now, @local) returned asked
+      and last times.read_question_moment(text, now, @local) returned asked
       and result.moment == max(now, asked)
   }
 
   now = Clock.now()
-  moment = if at is some(text) { schedule.read_moment(text, now, @local) } else { now }
-  if moment < schedule.whole_second(now) { fail refuse("that time has passed") }
+  moment = if at is some(text) { times.read_question_moment(text, now, @local) } else { now }
+  if moment < times.whole_second(now) { fail refuse("that time has passed") }
   Instant.in_zone(max(moment, now), @local)
 }
 
@@ -208,10 +208,10 @@ fn Server.instant(self, at: Str?) -> Instant {
 fn Server.start_of(self, from: Str?, now: Moment) -> Moment {
   claim if from is none { succeeds and result == now }
   claim if succeeds and from is some(text) {
-    last schedule.read_from(text, now, @local) returned asked and result == max(now, asked)
+    last times.read_start_moment(text, now, @local) returned asked and result == max(now, asked)
   }
 
-  if from is some(text) { max(now, schedule.read_from(text, now, @local)) } else { now }
+  if from is some(text) { max(now, times.read_start_moment(text, now, @local)) } else { now }
 }
 
 fn Server.publish(self, publication: Publication) -> Text {

@@ -5,14 +5,14 @@ import ./hours { Hours, Instant, MinuteOfDay, Weekday, Weekdays, Weekly }
 import ./refusal { refuse }
 
 // A change's hours, as its author wrote them.
-pub data Schedule {
+pub data WrittenHours {
   from: Text? = none,
   until: Text? = none,
   hours: Text? = none,
   days: Text? = none,
 }
 
-pub fn Schedule.read(self, now: Moment, local: Zone) -> Hours {
+pub fn WrittenHours.read(self, now: Moment, local: Zone) -> Hours {
   parsed = @parse(now, local)
 
   // "On Saturday, until 14:00" would otherwise end today, and do nothing.
@@ -34,7 +34,7 @@ fn ever_applies(hours: Hours, now: Moment, local: Zone) -> Bool {
   true
 }
 
-fn Schedule.parse(self, now: Moment, local: Zone) -> Hours {
+fn WrittenHours.parse(self, now: Moment, local: Zone) -> Hours {
   weekly = read_weekly(@hours, @days)
   if @until is none and weekly is none { fail refuse("a change needs --until, --hours or --days") }
   present = Showing.of(now, local)
@@ -51,7 +51,12 @@ fn Schedule.parse(self, now: Moment, local: Zone) -> Hours {
     return Hours { starts: start.moment, ends: next_showing(closes, present, local).moment, weekly }
   }
 
-  start: Showing? = if @from is some(from) { read_start(from, present, local) } else { none }
+  start: Showing? = if @from is some(from) {
+    read_start_showing(from, present, local)
+  } else {
+    none
+  }
+
   starts = start?.moment
   until = @until else return Hours { starts, ends: none, weekly }
   Hours { starts, ends: read_showing(until, start else present, local).moment, weekly }
@@ -79,8 +84,8 @@ fn Showing.minute_text(self) -> Text {
   "{@wall.time.hour.zero_pad(2)}:{@wall.time.minute.zero_pad(2)}"
 }
 
-// Reads `--at`, for which the present minute means now, with or without its date.
-pub fn read_moment(text: Str, now: Moment, local: Zone) -> Moment {
+// Reads a question's `--at`, for which the present minute means now, with or without its date.
+pub fn read_question_moment(text: Str, now: Moment, local: Zone) -> Moment {
   present = Showing.of(now, local)
   (today, minute) = (present.wall.date, present.minute_text())
   if text == minute or text == "{today}T{minute}" or text == "{today} {minute}" { return now }
@@ -88,12 +93,13 @@ pub fn read_moment(text: Str, now: Moment, local: Zone) -> Moment {
 }
 
 // Reads a menu's `--from`, in the same way as a change's.
-pub fn read_from(text: Str, now: Moment, local: Zone) -> Moment {
-  read_start(text, Showing.of(now, local), local).moment
+pub fn read_start_moment(text: Str, now: Moment, local: Zone) -> Moment {
+  read_start_showing(text, Showing.of(now, local), local).moment
 }
 
-// Reads `--from`, for which the present minute means its start.
-fn read_start(text: Str, present: Showing, local: Zone) -> Showing {
+// Reads `--from`, for which the present minute means its start. A change needs the showing, and not
+// just the moment, since its `--until` counts from there.
+fn read_start_showing(text: Str, present: Showing, local: Zone) -> Showing {
   if text != present.minute_text() { return read_showing(text, present, local) }
   Showing.of(whole_second(present.moment) - 1s * present.wall.time.second, local)
 }

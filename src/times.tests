@@ -5,11 +5,11 @@ fn new_york() -> Zone { tzdata.load("America/New_York") else panic("that's a zon
 
 fn at(text: Str) -> Moment { time.parse("2027-{text}") else panic("that's a time") }
 
-fn read_at_noon(schedule: Schedule) -> Hours {
-  schedule.read(at("03-01T12:00:00-05:00"), new_york())
+fn read_at_noon(written: WrittenHours) -> Hours {
+  written.read(at("03-01T12:00:00-05:00"), new_york())
 }
 
-fn end_of(until: Str) -> Moment? { read_at_noon(Schedule { until }).ends }
+fn end_of(until: Str) -> Moment? { read_at_noon(WrittenHours { until }).ends }
 
 test end_of {
   "14:00"                => at("03-01T14:00:00-05:00")
@@ -24,7 +24,8 @@ test end_of {
 }
 
 test "a time of day is the next one even in the hour that's repeated" {
-  expect read_moment("01:30", at("11-07T01:10:00-05:00"), new_york()) == at("11-07T01:30:00-05:00")
+  expect read_question_moment("01:30", at("11-07T01:10:00-05:00"), new_york())
+    == at("11-07T01:30:00-05:00")
 }
 
 test "a moment is rounded down to its second, even before 1970" {
@@ -33,71 +34,71 @@ test "a moment is rounded down to its second, even before 1970" {
 }
 
 test "an end is counted from the start" {
-  hours = read_at_noon(Schedule { from: "2027-03-05T22:00", until: each("02:00", "4h") })
+  hours = read_at_noon(WrittenHours { from: "2027-03-05T22:00", until: each("02:00", "4h") })
   expect hours.starts == at("03-05T22:00:00-05:00") and hours.ends == at("03-06T02:00:00-05:00")
 }
 
 test "two times of day mean the stretch that has begun, or else the next" {
-  begun = read_at_noon(Schedule { from: "11:30", until: "14:00" })
+  begun = read_at_noon(WrittenHours { from: "11:30", until: "14:00" })
   expect begun.starts == at("03-01T11:30:00-05:00") and begun.ends == at("03-01T14:00:00-05:00")
-  night = read_at_noon(Schedule { from: "22:00", until: "02:00" })
+  night = read_at_noon(WrittenHours { from: "22:00", until: "02:00" })
   expect night.starts == at("03-01T22:00:00-05:00") and night.ends == at("03-02T02:00:00-05:00")
 }
 
 test "a stretch that has just ended doesn't begin again at once when the clocks go back" {
   // It's 23:40, and at midnight Santiago's clocks go back to 23:00.
   santiago = tzdata.load("America/Santiago") else panic("that's a zone")
-  hours = Schedule { from: "18:00", until: "23:30" }.read(at("04-03T23:40:00-03:00"), santiago)
+  hours = WrittenHours { from: "18:00", until: "23:30" }.read(at("04-03T23:40:00-03:00"), santiago)
   expect hours.starts == at("04-04T18:00:00-04:00") and hours.ends == at("04-04T23:30:00-04:00")
 }
 
 test "a stretch can end at a time that the clocks skip, even if they jump to the next day" {
   // Nuuk's clocks jump from 23:00 to midnight.
   nuuk = tzdata.load("America/Nuuk") else panic("that's a zone")
-  hours = Schedule { from: "18:00", until: "23:00" }.read(at("03-27T12:00:00-02:00"), nuuk)
+  hours = WrittenHours { from: "18:00", until: "23:00" }.read(at("03-27T12:00:00-02:00"), nuuk)
   expect hours.starts == at("03-27T18:00:00-02:00") and hours.ends == at("03-27T23:00:00-02:00")
 }
 
 test "a stretch that the clocks skip is empty, and doesn't last until the next day" {
-  hours = read_at_noon(Schedule { from: "2027-03-14T02:00", until: each("02:30", "03:00") })
+  hours = read_at_noon(WrittenHours { from: "2027-03-14T02:00", until: each("02:30", "03:00") })
   expect hours.starts == at("03-14T03:00:00-04:00") and hours.ends == hours.starts
 }
 
 test "hours default to every day, and days to the whole day" {
-  expect read_at_noon(Schedule { hours: "11:30-14:00" }).weekly
+  expect read_at_noon(WrittenHours { hours: "11:30-14:00" }).weekly
     == Weekly { days: [:mon, :tue, :wed, :thu, :fri, :sat, :sun], opens: 690, closes: 840 }
-  expect read_at_noon(Schedule { days: "Sat-mon,wed,sun" }).weekly
+  expect read_at_noon(WrittenHours { days: "Sat-mon,wed,sun" }).weekly
     == Weekly { days: [:mon, :wed, :sat, :sun], opens: 0, closes: 0 }
 }
 
 test "a schedule that can't be read, or never ends, is refused" {
-  schedule = each(
-    Schedule {},
-    Schedule { from: "14:00" },
-    Schedule { until: "morning" },
-    Schedule { until: "2027-03-02" },
-    Schedule { until: "9000y" },
-    Schedule { until: "9999-12-31T23:00" },
-    Schedule { from: "9999-12-31T12:00", until: "06:00" },
-    Schedule { hours: "11:30" },
-    Schedule { hours: "11:30:10-14:00" },
-    Schedule { days: "" },
-    Schedule { days: "mon-" },
+  written = each(
+    WrittenHours {},
+    WrittenHours { from: "14:00" },
+    WrittenHours { until: "morning" },
+    WrittenHours { until: "2027-03-02" },
+    WrittenHours { until: "9000y" },
+    WrittenHours { until: "9999-12-31T23:00" },
+    WrittenHours { from: "9999-12-31T12:00", until: "06:00" },
+    WrittenHours { hours: "11:30" },
+    WrittenHours { hours: "11:30:10-14:00" },
+    WrittenHours { days: "" },
+    WrittenHours { days: "mon-" },
   )
-  expect read_at_noon(schedule) fails Refusal { .. }
+  expect read_at_noon(written) fails Refusal { .. }
 }
 
 test "days and hours that never come before the end are refused" {
-  schedule = each(
-    Schedule { days: "sat", until: "14:00" },
-    Schedule { hours: "14:00-15:00", until: "14:00" },
-    Schedule { hours: "02:10-02:40", from: "2027-03-14T00:00", until: "12h" },
+  written = each(
+    WrittenHours { days: "sat", until: "14:00" },
+    WrittenHours { hours: "14:00-15:00", until: "14:00" },
+    WrittenHours { hours: "02:10-02:40", from: "2027-03-14T00:00", until: "12h" },
   )
-  expect read_at_noon(schedule) fails Refusal {
+  expect read_at_noon(written) fails Refusal {
     reason: "the change would end before its days and hours come round",
   }
 
-  expect read_at_noon(Schedule { days: "sat", until: "2027-03-06T00:01" }) succeeds
+  expect read_at_noon(WrittenHours { days: "sat", until: "2027-03-06T00:01" }) succeeds
 }
 
 // The days on which the clocks change. Lord Howe's move by half an hour.
@@ -159,7 +160,7 @@ test "a change begins and ends when someone who watched the clocks would begin a
       // The clocks are between the two times if the second is nearer on the dial, or they're equal.
       shown = ticks[present].quarter
       has_begun = (closes - shown - 1).floor_mod(96) <= (opens - shown - 1).floor_mod(96)
-      hours = Schedule { from: time_text(opens), until }.read(now, local)
+      hours = WrittenHours { from: time_text(opens), until }.read(now, local)
       if has_begun {
         expect hours.starts is some(start) and start <= now and hours.ends == ticks[closing].moment
       } else {
@@ -168,7 +169,7 @@ test "a change begins and ends when someone who watched the clocks would begin a
       }
 
       first = ticks.find_where(tick => tick.quarter == opens) else panic("that's a tick")
-      dated = Schedule { from: dated_text(opens), until }.read(now, local)
+      dated = WrittenHours { from: dated_text(opens), until }.read(now, local)
       expect dated.starts == ticks[first].moment
       expect dated.ends == ticks[next_tick(ticks, first, closes)].moment
     }
@@ -192,20 +193,20 @@ test "a time that's read off the clocks means now while they show it, and no oth
     is_on_dial = since_tick < 1m and (named - shown) % 96 == 0
 
     start = if is_on_dial { ticks[present].moment } else { next }
-    expect Schedule { from: time_of_day, until: "2h" }.read(now, local)
+    expect WrittenHours { from: time_of_day, until: "2h" }.read(now, local)
       == Hours { starts: start, ends: start + 2h, weekly: none }
-    expect Schedule { from: time_of_day, days: "mon" }.read(now, local).starts == start
-    expect read_moment(time_of_day, now, local) == if is_on_dial { now } else { next }
+    expect WrittenHours { from: time_of_day, days: "mon" }.read(now, local).starts == start
+    expect read_question_moment(time_of_day, now, local) == if is_on_dial { now } else { next }
     for text in [dated, dated.replace("T", " ")] {
-      expect read_moment(text, now, local)
+      expect read_question_moment(text, now, local)
         == if is_on_dial and named == shown { now } else { first }
     }
 
-    expect Schedule { from: dated, until: "2h" }.read(now, local).starts == first
-    expect Schedule { until: dated }.read(now, local).ends == first
-    expect Schedule { until: time_of_day }.read(now, local).ends == next
+    expect WrittenHours { from: dated, until: "2h" }.read(now, local).starts == first
+    expect WrittenHours { until: dated }.read(now, local).ends == first
+    expect WrittenHours { until: time_of_day }.read(now, local).ends == next
     if since_tick < 1m {
-      expect Schedule { from: time_text(shown), until: time_of_day }.read(now, local)
+      expect WrittenHours { from: time_text(shown), until: time_of_day }.read(now, local)
         == Hours { starts: ticks[present].moment, ends: next, weekly: none }
     }
   }
