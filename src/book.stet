@@ -75,7 +75,7 @@ pub fn Book.scheduled_at(self, moment: Moment) -> read ScheduledMenu? {
 }
 
 // Returns the menu that's due at `moment` as it was published, without any withdrawals.
-pub fn Book.file_at(self, moment: Moment) -> read Menu {
+pub fn Book.menu_as_published(self, moment: Moment) -> read Menu {
   // It's the one whose time came last, and so is never one whose time is still to come.
   claim if every entry in @scheduled { moment < entry.starts } { identical(result, @base_menu) }
   claim every entry in @scheduled {
@@ -94,9 +94,9 @@ spec fn offers(menu: Menu, name: Name) -> Bool {
   menu.get(name) is some(item) and item.is_available
 }
 
-fn says_yes(file: Menu, name: Name) -> Bool { file.get(name)?.is_available else false }
+fn says_yes(menu: Menu, name: Name) -> Bool { menu.get(name)?.is_available else false }
 
-// A withdrawal lasts until a file takes over that came after it, and that offers the item.
+// A withdrawal lasts until a menu takes over that came after it, and that offers the item.
 pub fn Book.is_withdrawn(self, name: Name, moment: Moment) -> Bool {
   last_id = @withdrawals.get(name) else return false
   not @scheduled.any(
@@ -104,19 +104,19 @@ pub fn Book.is_withdrawn(self, name: Name, moment: Moment) -> Bool {
   )
 }
 
-// Returns head office's menu as of `moment`.
-pub fn Book.menu_at(self, moment: Moment) -> Menu {
-  // It's the file that's due, in the same order, but with `no` in each withdrawn item's row.
-  spec file = @file_at(moment)
-  claim result.keys() == file.keys()
-  claim every name, item in file {
+// Returns the menu that a branch goes by at `moment`.
+pub fn Book.menu_with_withdrawals(self, moment: Moment) -> Menu {
+  // It's the one that was published, in the same order, but with `no` in each withdrawn item's row.
+  spec published = @menu_as_published(moment)
+  claim result.keys() == published.keys()
+  claim every name, item in published {
     result.get(name)
       == Item { ..item, is_available: item.is_available and not @is_withdrawn(name, moment) }
   }
 
-  var menu = copy @file_at(moment)
+  var menu = copy @menu_as_published(moment)
   for name, _ in @withdrawals {
-    invariant every other, item in file {
+    invariant every other, item in published {
       menu[other].is_available
         == (item.is_available and (_rest.has(other) or not @is_withdrawn(other, moment)))
     }
@@ -131,9 +131,9 @@ fn mark_withdrawn(edit menu: Menu, name: Name) {
   if edit menu.get(name) is some(item) { item.is_available = false }
 }
 
-// Whether the same file is due at `moment`, with the same items withdrawn.
+// Whether the same menu is due at `moment`, with the same items withdrawn.
 pub spec fn Book.has_same_menu_at(self, other: Book, moment: Moment) -> Bool {
-  identical(@file_at(moment), other.file_at(moment)) and every name: Name {
+  identical(@menu_as_published(moment), other.menu_as_published(moment)) and every name: Name {
     @is_withdrawn(name, moment) == other.is_withdrawn(name, moment)
   }
 }
@@ -146,9 +146,9 @@ pub fn Book.waiting(self, moment: Moment) -> [ScheduledMenu] { @scheduled[@count
 pub spec fn Book.has_gained(self, was: Book, menu: Menu, starts: Moment, now: Moment) -> Bool {
   every moment: Moment {
     if starts <= moment and was.has_no_takeover(starts, moment) {
-      identical(@file_at(moment), menu)
+      identical(@menu_as_published(moment), menu)
     } else {
-      moment < now or identical(@file_at(moment), was.file_at(moment))
+      moment < now or identical(@menu_as_published(moment), was.menu_as_published(moment))
     }
   }
 }
@@ -173,7 +173,12 @@ pub spec fn Book.has_ended_withdrawals(
 pub fn Book.publish(edit self, take menu: Menu, now: Moment) {
   claim @changes == old @changes
   claim fails == (old menu).is_empty()
-  claim if succeeds { identical(@file_at(now), old menu) } else { identical(self, old self) }
+  claim if succeeds {
+    identical(@menu_as_published(now), old menu)
+  } else {
+    identical(self, old self)
+  }
+
   claim if succeeds { @has_gained(old self, old menu, now, now) }
   claim if succeeds { @has_ended_withdrawals(old self, old menu, now, now) }
 
@@ -210,7 +215,12 @@ pub fn Book.schedule(
     == ((old menu).is_empty()
       or (old @base_menu).is_empty()
       or any entry in old @scheduled { entry.starts == starts })
-  claim if succeeds { identical(@file_at(starts), old menu) } else { identical(self, old self) }
+  claim if succeeds {
+    identical(@menu_as_published(starts), old menu)
+  } else {
+    identical(self, old self)
+  }
+
   claim if succeeds { @has_gained(old self, old menu, starts, now) }
   claim if succeeds { @has_ended_withdrawals(old self, old menu, starts, now) }
   claim if succeeds { result.id == @last_id and @last_id == old @last_id + 1 }
@@ -221,7 +231,7 @@ pub fn Book.schedule(
     fail refuse("menu #{first.id} is already scheduled for that time")
   }
 
-  @replace_due_menus(@file_at(now), now)
+  @replace_due_menus(@menu_as_published(now), now)
   position = @count_due(starts)
   @last_id += 1
   entry = ScheduledMenu { id: @last_id, menu, starts, author }
@@ -251,11 +261,11 @@ pub fn Book.cancel_menu(edit self, id: Int, now: Moment) -> ScheduledMenu? {
   @scheduled.remove(position)
 }
 
-// Whether no file offers this item, or else it's withdrawn and no later file does.
+// Whether no menu offers this item, or else it's withdrawn and no later menu does.
 pub spec fn Book.never_offers(self, name: Name) -> Bool {
   claim if result {
     every moment: Moment {
-      @is_withdrawn(name, moment) or not offers(@file_at(moment), name)
+      @is_withdrawn(name, moment) or not offers(@menu_as_published(moment), name)
     }
   }
 
@@ -280,13 +290,13 @@ pub spec fn Book.has_only_withdrawn(self, was: Book, withdrawn: Name) -> Bool {
 // A withdrawal has no time of its own, so a clock that's set back doesn't undo it.
 pub fn Book.withdraw(edit self, name: Name, now: Moment) {
   claim succeeds
-    == ((old @file_at(now)).has(name)
+    == ((old @menu_as_published(now)).has(name)
       or any entry in old @scheduled { entry.starts > now and entry.menu.has(name) })
   claim if succeeds { @has_only_withdrawn(old self, name) } else { identical(self, old self) }
 
   // A refusal means that there's nothing to recall, now or later.
   claim every moment: Moment {
-    if fails and now <= moment { not @file_at(moment).has(name) }
+    if fails and now <= moment { not @menu_as_published(moment).has(name) }
   }
 
   // The item is then on sale at no moment, and no earlier withdrawal is undone.
@@ -297,7 +307,7 @@ pub fn Book.withdraw(edit self, name: Name, now: Moment) {
 
   @require_menu()
   if not @waiting(now).any(entry => entry.menu.has(name)) {
-    check_scope(@file_at(now), :item(name))
+    check_scope(@menu_as_published(now), :item(name))
   }
 
   @withdrawals[name] = @last_id
@@ -327,15 +337,19 @@ spec fn has_time_left(hours: Hours, now: Moment) -> Bool {
 pub fn Book.first_covered(self, scope: Scope, hours: Hours, now: Moment) -> Moment {
   spec from = max(now, hours.starts else now)
   claim result == from
-    or (result > from and not hours.has_ended(result) and is_on_menu(scope, @file_at(result)))
+    or (result > from
+      and not hours.has_ended(result)
+      and is_on_menu(scope, @menu_as_published(result)))
   claim every moment: Moment {
-    if from <= moment and not hours.has_ended(moment) and is_on_menu(scope, @file_at(moment)) {
-      result <= moment and is_on_menu(scope, @file_at(result))
+    if from <= moment
+        and not hours.has_ended(moment)
+        and is_on_menu(scope, @menu_as_published(moment)) {
+      result <= moment and is_on_menu(scope, @menu_as_published(result))
     }
   }
 
   start = max(now, hours.starts else now)
-  if covers_an_item(scope, @file_at(start)) { return start }
+  if covers_an_item(scope, @menu_as_published(start)) { return start }
   first: read ScheduledMenu? = @waiting(start)
     .first_where(entry => not hours.has_ended(entry.starts) and covers_an_item(scope, entry.menu))
   first?.starts else start
@@ -346,7 +360,7 @@ fn covers_an_item(scope: Scope, menu: Menu) -> Bool {
 }
 
 // This also forgets the changes that have ended, so that the book doesn't grow forever.
-pub fn Book.add(
+pub fn Book.add_change(
   edit self,
   scope: Scope,
   effect: Effect,
@@ -369,14 +383,14 @@ pub fn Book.add(
   }
 
   // A fair change is never refused.
-  spec stand_in = old @file_at(@first_covered(scope, hours, now))
+  spec stand_in = old @menu_as_published(@first_covered(scope, hours, now))
   claim succeeds
     == (is_on_menu(scope, stand_in)
       and is_in_bounds(effect, scope, stand_in)
       and has_time_left(hours, now))
 
   @require_menu()
-  menu = @file_at(@first_covered(scope, hours, now))
+  menu = @menu_as_published(@first_covered(scope, hours, now))
   check_scope(menu, scope)
   check_price(menu, scope, effect)
   check_hours(hours, now)
@@ -389,7 +403,7 @@ pub fn Book.add(
   change
 }
 
-pub fn Book.cancel(edit self, id: Int, now: Moment) -> Change {
+pub fn Book.cancel_change(edit self, id: Int, now: Moment) -> Change {
   claim @has_same_menus(old self)
   claim @changes
     == if succeeds { (old @changes).filter(change => change.id != id) } else { old @changes }

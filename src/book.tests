@@ -11,7 +11,7 @@ fn with_soup() -> Book { Book { base_menu: Map.of_pairs([("soup", soup)]) } }
 
 fn refusal_of(scope: Scope, effect: Effect, hours: Hours) -> Text? {
   var book = with_soup()
-  _ = book.add(scope, effect, hours, "ann", hour(1)) catch e { return e.reason }
+  _ = book.add_change(scope, effect, hours, "ann", hour(1)) catch e { return e.reason }
   none
 }
 
@@ -29,10 +29,13 @@ test refusal_of {
 
 test "ended changes are forgotten, and no id is used again" {
   var book = with_soup()
-  for end in [2, 9, 9] { _ = book.add(:all, :sold_out, until(end), "ann", hour(1)) }
-  expect book.cancel(1, hour(2)) fails Refusal { .. }
-  expect book.cancel(3, hour(2)).id == 3
-  expect book.cancel(3, hour(2)) fails Refusal { .. }
-  _ = book.add(:all, :sold_out, until(9), "ann", hour(2))
+  for end in [2, 9, 9] {
+    _ = book.add_change(:all, :sold_out, until(end), "ann", hour(1))
+  }
+
+  expect book.cancel_change(1, hour(2)) fails Refusal { .. }
+  expect book.cancel_change(3, hour(2)).id == 3
+  expect book.cancel_change(3, hour(2)) fails Refusal { .. }
+  _ = book.add_change(:all, :sold_out, until(9), "ann", hour(2))
   expect book.changes.map(change => change.id) == [2, 4]
 }

@@ -23,7 +23,8 @@ pub fn list_changes(book: Book, now: Instant, local: Zone) -> Text {
 // Returns a line for each way in which a new change may do less or more than its author expects.
 pub fn caveats(book: Book, added: Change, now: Moment, local: Zone) -> List<Text> {
   first_covered = book.first_covered(added.scope, added.hours, now)
-  covered = book.menu_at(first_covered).filter((name, item) => added.scope.covers(name, item))
+  covered =
+    book.menu_with_withdrawals(first_covered).filter((name, item) => added.scope.covers(name, item))
   var lines = List<Text>()
   for name, item in covered {
     if resolve.asked_price(added.effect, item.price) < item.min {
@@ -81,8 +82,8 @@ pub fn dropped_items(menu: Menu, replacement: Menu) -> List<Text> {
 }
 
 // An old file can end a recall by mistake, so its author has to be told.
-pub fn offered_again(book: Book, file: Menu, now: Moment) -> List<Text> {
-  file.filter_map((name, item) => {
+pub fn offered_again(book: Book, menu: Menu, now: Moment) -> List<Text> {
+  menu.filter_map((name, item) => {
     if item.is_available and book.is_withdrawn(name, now) { "offered again: {name}" } else { none }
   })
 }
@@ -93,7 +94,7 @@ pub fn still_to_come(book: Book, starts: Moment, local: Zone) -> List<Text> {
 }
 
 pub fn preview(book: Book, at: Instant, local: Zone) -> Text {
-  claim fails == book.menu_at(at.moment).is_empty()
+  claim fails == book.menu_with_withdrawals(at.moment).is_empty()
   claim if succeeds {
     result.ends_with(unicode.format_table(preview_rows(book, at), [:left, :right]).trim_end())
   }
@@ -105,7 +106,8 @@ pub fn preview(book: Book, at: Instant, local: Zone) -> Text {
 
 fn preview_rows(book: Book, at: Instant) -> List<List<Text>> {
   // There's a row for each item that the registers get at that moment, with the same values.
-  spec shown = resolve.listings(book.menu_at(at.moment), book.changes, at).entry_list()
+  spec shown =
+    resolve.listings(book.menu_with_withdrawals(at.moment), book.changes, at).entry_list()
   claim result.size == shown.size
   claim every row, entry in shown {
     result[row] is [name, price, availability]
@@ -115,7 +117,7 @@ fn preview_rows(book: Book, at: Instant) -> List<List<Text>> {
   }
 
   var rows = List<List<Text>>()
-  for name, listing in resolve.listings(book.menu_at(at.moment), book.changes, at) {
+  for name, listing in resolve.listings(book.menu_with_withdrawals(at.moment), book.changes, at) {
     rows.push([name, "{listing.price}", availability_text(listing)])
   }
 
@@ -130,14 +132,14 @@ fn availability_text(listing: Listing) -> Text {
 
 // Explains every item if `only` is none.
 pub fn explain(book: Book, only: Str?, at: Instant, now: Moment, local: Zone) -> Text {
-  spec menu = book.menu_at(at.moment)
+  spec menu = book.menu_with_withdrawals(at.moment)
   claim fails == (menu.is_empty() or (only is some(name) and not menu.has(name)))
   claim if succeeds {
     result == explanation_lines(book, only, at, now, local).join("\n")
   }
 
   book.require_menu()
-  if only is some(name) and not book.file_at(at.moment).has(name) {
+  if only is some(name) and not book.menu_as_published(at.moment).has(name) {
     fail refuse("the menu has no item named {name}")
   }
 
@@ -150,7 +152,11 @@ spec fn states(lines: [Text], name: Str, shown: Listing) -> Bool {
 
 fn explanation_lines(book: Book, only: Str?, at: Instant, now: Moment, local: Zone) -> List<Text> {
   // Each item that's asked about is given the values that the registers get at that moment.
-  claim every name, shown in resolve.listings(book.menu_at(at.moment), book.changes, at) {
+  claim every name, shown in resolve.listings(
+    book.menu_with_withdrawals(at.moment),
+    book.changes,
+    at,
+  ) {
     if only is none or only == name { states(result, name, shown) }
   }
 
@@ -163,7 +169,7 @@ fn explanation_lines(book: Book, only: Str?, at: Instant, now: Moment, local: Zo
     lines.push("going by {scheduled_text(entry, local)}")
   }
 
-  menu = book.menu_at(at.moment)
+  menu = book.menu_with_withdrawals(at.moment)
   for name, item in menu {
     invariant every done, its in menu {
       if not _rest.has(done) and (only is none or only == done) {

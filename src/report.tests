@@ -11,7 +11,7 @@ fn publish(edit book: Book, item: Item) {
 // Each change ends on January 2, 1970.
 fn add(edit book: Book, scope: Scope, effect: Effect, starts: Moment? = none) {
   hours = Hours { starts, ends: start.moment + 24h, weekly: none }
-  _ = book.add(scope, effect, hours, "ann", start.moment)
+  _ = book.add_change(scope, effect, hours, "ann", start.moment)
 }
 
 fn explanation(book: Book) -> Text {

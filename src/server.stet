@@ -70,7 +70,7 @@ fn Server.reply_to(self, line: [u8], is_head_office: Bool) -> Reply {
 spec fn Server.has_published(self, publication: Publication) -> Bool {
   last Server.start_of(_, publication.from, _) returned starts
     and last store.edit_copy returned (book, _)
-    and identical(book.file_at(starts), publication.menu)
+    and identical(book.menu_as_published(starts), publication.menu)
     and store.was_committed(@home.folder, book)
 }
 
@@ -81,7 +81,7 @@ spec fn Server.has_withdrawn(self, withdrawal: Withdrawal) -> Bool {
 }
 
 spec fn Server.has_added(self, draft: Draft) -> Bool {
-  any Book.add(book, _, _, _, _, _) returned change {
+  any Book.add_change(book, _, _, _, _, _) returned change {
     (change.scope, change.effect, change.author) == (draft.scope, draft.effect, draft.author)
       and (last times.WrittenHours.read(draft.when) returned hours and hours == change.hours)
       and book.changes.has(change)
@@ -230,7 +230,7 @@ fn Server.publish(self, publication: Publication) -> Text {
   store.update(@home, (edit book) => {
     now = Clock.now()
     starts = @start_of(publication.from, now)
-    dropped = report.dropped_items(book.file_at(starts), publication.menu)
+    dropped = report.dropped_items(book.menu_as_published(starts), publication.menu)
     offered_again = report.offered_again(book, publication.menu, now)
     heading = if starts > now {
       entry = book.schedule(publication.menu, starts, publication.author, now)
@@ -262,7 +262,7 @@ fn Server.add(self, draft: Draft) -> Text {
   store.update(@home, (edit book) => {
     now = Clock.now()
     hours = draft.when.read(now, @local)
-    change = book.add(draft.scope, draft.effect, hours, draft.author, now)
+    change = book.add_change(draft.scope, draft.effect, hours, draft.author, now)
     caveats = report.caveats(book, change, now, @local)
     with_details("added {wording.change_text(change, @local)}", caveats)
   })
@@ -279,7 +279,7 @@ fn Server.cancel(self, cancellation: Cancellation, is_head_office: Bool) -> Text
       return "{cancellation.author} canceled {wording.scheduled_text(entry, @local)}"
     }
 
-    change = book.cancel(cancellation.id, now)
+    change = book.cancel_change(cancellation.id, now)
     "{cancellation.author} canceled {wording.change_text(change, @local)}"
   })
 }

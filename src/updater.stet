@@ -113,7 +113,7 @@ fn next_boundary(book: Book, now: Moment, local: Zone) -> Moment {
   claim now + 1us <= result <= resolve.next_boundary(book.changes, now, local)
   claim every later: Moment {
     if now <= later < result {
-      identical(book.file_at(later), book.file_at(now)) and every name: Name {
+      identical(book.menu_as_published(later), book.menu_as_published(now)) and every name: Name {
         book.is_withdrawn(name, later) == book.is_withdrawn(name, now)
       }
     }
@@ -152,7 +152,7 @@ spec fn has_become(name: Name, before: Listing?, after: Listing?) -> Bool {
 }
 
 fn Updater.update_registers(edit self, book: Book, now: Instant) {
-  spec due = book.menu_at(now.moment)
+  spec due = book.menu_with_withdrawals(now.moment)
 
   // Whatever goes to the command is the menu for `now`, and within head office's bounds.
   claim before RegisterCommand.send(_, sent, _, _) {
@@ -196,7 +196,7 @@ fn Updater.update_registers(edit self, book: Book, now: Instant) {
   }
 
   // An empty menu would clear the registers.
-  menu = book.menu_at(now.moment)
+  menu = book.menu_with_withdrawals(now.moment)
   if menu.is_empty() { return }
 
   wanted = resolve.listings(menu, book.changes, now)
