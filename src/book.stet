@@ -12,10 +12,8 @@ pub type Book {
   pub readonly base_menu: Menu = Map(),
   // A menu stays here when its time comes, so taking over needs no save.
   pub readonly scheduled: List<ScheduledMenu> = [],
-  // The withdrawn items, each with what `last_id` was then, so that a menu with a higher id is one
-  // that was scheduled afterward. An item stays here when such a menu ends its withdrawal, so that
-  // needs no save either.
-  pub readonly withdrawals: Map<Name, Int> = Map(),
+  // An item stays here when a scheduled menu ends its withdrawal, so that needs no save either.
+  pub readonly withdrawals: Map<Name, Cutoff> = Map(),
   pub readonly changes: List<Change> = [],
   pub readonly last_id: Int = 0,
 }
@@ -36,7 +34,7 @@ pub type Book {
     }
   }
   claim every entry in @scheduled { not entry.menu.is_empty() and not @base_menu.is_empty() }
-  claim every _, last_id in @withdrawals { last_id <= @last_id }
+  claim every _, cutoff in @withdrawals { Int(cutoff) <= @last_id }
 
 pub Book is Json {
   is_saved = true
@@ -45,14 +43,14 @@ pub Book is Json {
 
 pub fn Book.new() -> Book { Book {} }
 
-pub spec fn Book.has_same_menus(self, other: Book) -> Bool {
+pub spec fn Book.has_same_menus_and_withdrawals(self, other: Book) -> Bool {
   identical(@base_menu, other.base_menu)
     and identical(@scheduled, other.scheduled)
     and identical(@withdrawals, other.withdrawals)
 }
 
 // Whether the same menu is due at `moment`, with the same items withdrawn.
-pub spec fn Book.has_same_menu_at(self, other: Book, moment: Moment) -> Bool {
+pub spec fn Book.has_same_menu_and_withdrawals_at(self, other: Book, moment: Moment) -> Bool {
   identical(@menu_as_published(moment), other.menu_as_published(moment)) and every name: Name {
     @is_withdrawn(name, moment) == other.is_withdrawn(name, moment)
   }

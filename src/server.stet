@@ -39,7 +39,8 @@ spec fn Server.is_serving_head_office(self) -> Bool {
 fn Server.serve_client(self, client: net.Conn) {
   // Whatever another user asks for, head office's menus stay as they were.
   claim before store.commit(_, book, _) {
-    @is_serving_head_office() or (last Latest.book returned was and book.has_same_menus(was))
+    @is_serving_head_office()
+      or (last Latest.book returned was and book.has_same_menus_and_withdrawals(was))
   }
 
   claim before Server.answer(_, _, may_publish) { may_publish == @is_serving_head_office() }
@@ -126,7 +127,7 @@ fn Server.answer(self, request: Request, is_head_office: Bool) -> Text {
         and book.has_only_withdrawn(was, withdrawal.item))
       or (last Latest.book returned was
         and last Clock.now returned now
-        and book.has_same_menu_at(was, now)
+        and book.has_same_menu_and_withdrawals_at(was, now)
         and every entry in was.scheduled {
           book.scheduled.has(entry)
             or (request is :cancel(cancellation) and cancellation.id == entry.id)

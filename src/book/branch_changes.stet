@@ -10,7 +10,7 @@ pub fn Book.add_change(
   author: Name,
   now: Moment,
 ) -> Change {
-  claim @has_same_menus(old self)
+  claim @has_same_menus_and_withdrawals(old self)
   claim every change in old @changes { change.hours.has_ended(now) or @changes.has(change) }
   claim if succeeds { @changes.has(result) and result.id > old @last_id }
   claim if fails { identical(self, old self) }
@@ -100,7 +100,7 @@ fn check_hours(hours: Hours, now: Moment) {
 }
 
 pub fn Book.cancel_change(edit self, id: Int, now: Moment) -> Change {
-  claim @has_same_menus(old self)
+  claim @has_same_menus_and_withdrawals(old self)
   claim @changes
     == if succeeds { (old @changes).filter(change => change.id != id) } else { old @changes }
 

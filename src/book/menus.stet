@@ -138,7 +138,7 @@ pub fn Book.cancel_menu(edit self, id: Int, now: Moment) -> ScheduledMenu? {
   }
 
   // A cancellation never brings back an older menu, or cuts a withdrawal short.
-  claim @has_same_menu_at(old self, now)
+  claim @has_same_menu_and_withdrawals_at(old self, now)
   claim identical(@withdrawals, old @withdrawals)
   claim every name: Name, moment: Moment {
     if (old self).is_withdrawn(name, moment) { @is_withdrawn(name, moment) }

@@ -1,6 +1,10 @@
 // Head office's withdrawals: how one begins, how long it lasts and what it does to a menu.
 part of book
 
+// A withdrawal takes no id, so this marks its place in the series. It's the highest id that had
+// been given out by then, and a menu with a higher one was scheduled afterward.
+pub type Cutoff = distinct Int
+
 // A withdrawal has no time of its own, so a clock that's set back doesn't undo it.
 pub fn Book.withdraw(edit self, name: Name, now: Moment) {
   claim succeeds
@@ -24,14 +28,14 @@ pub fn Book.withdraw(edit self, name: Name, now: Moment) {
     check_scope(@menu_as_published(now), :item(name))
   }
 
-  @withdrawals[name] = @last_id
+  @withdrawals[name] = Cutoff(@last_id)
 }
 
 // A withdrawal lasts until a menu takes over that came after it, and that offers the item.
 pub fn Book.is_withdrawn(self, name: Name, moment: Moment) -> Bool {
-  last_id = @withdrawals.get(name) else return false
+  cutoff = @withdrawals.get(name) else return false
   not @scheduled.any(
-    entry => entry.id > last_id and entry.starts <= moment and says_yes(entry.menu, name)
+    entry => entry.id > Int(cutoff) and entry.starts <= moment and says_yes(entry.menu, name)
   )
 }
 
@@ -77,8 +81,8 @@ pub spec fn Book.never_offers(self, name: Name) -> Bool {
     }
   }
 
-  if @withdrawals.get(name) is some(last_id) {
-    every entry in @scheduled { entry.id <= last_id or not offers(entry.menu, name) }
+  if @withdrawals.get(name) is some(cutoff) {
+    every entry in @scheduled { entry.id <= Int(cutoff) or not offers(entry.menu, name) }
   } else {
     not offers(@base_menu, name) and every entry in @scheduled { not offers(entry.menu, name) }
   }
