@@ -5,7 +5,7 @@ import json { Json }
 import ./changes { Change, Effect, Scope }
 import ./hours { Hours }
 import ./menu { Item, Menu, Name, ScheduledMenu }
-import ./refusal { refuse }
+import ./refusal { no_such_item, refuse }
 
 pub type Book {
   // The menu before any in `scheduled`. It's empty only until head office first publishes.

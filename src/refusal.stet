@@ -2,3 +2,5 @@
 pub data Refusal { reason: Text }
 
 pub fn refuse(reason: Str) -> Refusal { Refusal { reason } }
+
+pub fn no_such_item(name: Str) -> Refusal { refuse("the menu has no item named {name}") }

@@ -5,7 +5,7 @@ import ./book { Book }
 import ./changes { Aspect, Change }
 import ./hours { Instant }
 import ./menu { Item, Menu, ScheduledMenu }
-import ./refusal { refuse }
+import ./refusal { no_such_item }
 import ./resolve { Listing }
 import ./wording { change_text, moment_text, scheduled_text }
 
@@ -140,7 +140,7 @@ pub fn explain(book: Book, only: Str?, at: Instant, now: Moment, local: Zone) ->
 
   book.require_menu()
   if only is some(name) and not book.menu_as_published(at.moment).has(name) {
-    fail refuse("the menu has no item named {name}")
+    fail no_such_item(name)
   }
 
   explanation_lines(book, only, at, now, local).join("\n")

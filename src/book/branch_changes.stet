@@ -75,7 +75,7 @@ fn covers_an_item(scope: Scope, menu: Menu) -> Bool {
 fn check_scope(menu: Menu, scope: Scope) {
   match scope {
     :all => {}
-    :item(name) => if not menu.has(name) { fail refuse("the menu has no item named {name}") }
+    :item(name) => if not menu.has(name) { fail no_such_item(name) }
     :category(name) => if not menu.any((_, item) => item.category == name) {
       fail refuse("the menu has no category named {name}")
     }

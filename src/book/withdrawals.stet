@@ -24,9 +24,8 @@ pub fn Book.withdraw(edit self, name: Name, now: Moment) {
   }
 
   @require_menu()
-  if not @waiting(now).any(entry => entry.menu.has(name)) {
-    check_scope(@menu_as_published(now), :item(name))
-  }
+  is_listed = @waiting(now).any(entry => entry.menu.has(name)) or @menu_as_published(now).has(name)
+  if not is_listed { fail no_such_item(name) }
 
   @withdrawals[name] = Cutoff(@last_id)
 }
