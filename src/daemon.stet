@@ -12,9 +12,10 @@ import zone
 import ./home { Home }
 import ./progress { Progress, Tracker }
 import ./protocol
+import ./register_command { RegisterCommand }
 import ./server { Server }
 import ./store { Held, Latest, Writing }
-import ./updater { RegisterCommand }
+import ./updater
 
 const shutdown_grace = 10s
 

@@ -9,11 +9,12 @@ import ./daemon
 import ./menu { Money, Name, Price }
 import ./protocol { Cancellation, Draft, Preview, Publication, Question, Request, Withdrawal }
 import ./refusal { Refusal, refuse }
-import ./times { WrittenHours }
-import ./updater { RegisterCommand }
-import ./store
+import ./register_command { RegisterCommand }
 import ./server
+import ./store
 import ./strays
+import ./times { WrittenHours }
+import ./updater
 
 claim never uses programs except [updater.Updater.update_registers]
 claim never uses ProcessControl except [strays.Mark.kill_if_marked]

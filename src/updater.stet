@@ -1,10 +1,5 @@
-// Keeps the registers in step with the book and the clock.
+// Decides when to update the registers, so that they keep in step with the book and the clock.
 import backoff { Backoff }
-import cli
-import error
-import exec
-import json
-import system
 import tasks
 import zone { Zone }
 import ./book { Book }
@@ -12,7 +7,8 @@ import ./home { Home }
 import ./hours { Instant }
 import ./menu { Name }
 import ./progress { Progress }
-import ./registers { Registers, Update }
+import ./register_command { RegisterCommand }
+import ./registers { Registers }
 import ./resolve { Listing }
 import ./store { Latest }
 import ./strays { Mark }
@@ -22,9 +18,6 @@ import ./strays { Mark }
 const clock_check = 5s
 const first_retry = 1s
 const longest_retry = 30s
-const longest_wait_for_strays = 1s
-
-pub data RegisterCommand { program: cli.Setting, timeout: Duration }
 
 type Updater {
   command: RegisterCommand,
@@ -85,18 +78,18 @@ fn Updater.round(edit self, watch: tasks.Watch) {
   // It then sleeps until the next boundary, or after a failure, until the retry if that's sooner.
   claim before sleep_between(start, end, _) {
     (any Updater.update_registers(_, used, at) returned _ {
-      start == at.moment and end == next_boundary(used, start, old @local)
+      start == at.moment and end == next_boundary_or_takeover(used, start, old @local)
     })
       or (any Updater.update_registers(_, used, at) failed _ {
         start == at.moment
-          and end <= next_boundary(used, start, old @local)
+          and end <= next_boundary_or_takeover(used, start, old @local)
           and is_in_time_to_retry(end)
       })
   }
 
   book = Latest.book()
   now = Instant.in_zone(Clock.now(), @local)
-  var wake = next_boundary(book, now.moment, @local)
+  var wake = next_boundary_or_takeover(book, now.moment, @local)
 
   @update_registers(book, now) catch e {
     if tasks.is_canceled() { return }
@@ -109,7 +102,7 @@ fn Updater.round(edit self, watch: tasks.Watch) {
 }
 
 // Returns when a change may next begin or end, or a menu takes over if that's sooner.
-fn next_boundary(book: Book, now: Moment, local: Zone) -> Moment {
+fn next_boundary_or_takeover(book: Book, now: Moment, local: Zone) -> Moment {
   claim now + 1us <= result <= resolve.next_boundary(book.changes, now, local)
   claim every later: Moment {
     if now <= later < result {
@@ -203,8 +196,12 @@ fn Updater.update_registers(edit self, book: Book, now: Instant) {
   update = @registers.plan(wanted)
   if update.is_empty() { return }
 
+  // Only a run that failed, or an earlier daemon's, can have left a process behind. The registers
+  // are confirmed only if an update has succeeded since then, and that one found none left.
+  may_have_strays = not @registers.are_confirmed()
+
   Progress.record(:sending)
-  @command.send(update, @mark, may_have_strays: not @registers.are_confirmed()) catch e {
+  @command.send(update, @mark, may_have_strays) catch e {
     @registers.record_failure(update)
     fail e
   }
@@ -213,43 +210,4 @@ fn Updater.update_registers(edit self, book: Book, now: Instant) {
   @retries.reset()
   Progress.record(:up_to_date)
   Log.line("updated the registers: {update.set.size} set, {update.remove.size} removed")
-}
-
-fn RegisterCommand.send(self, update: Update, mark: Mark, may_have_strays: Bool) {
-  claim before exec.run(input: line) { line == "{json.encode(update)}\n".bytes }
-  claim before exec.run(options: options) {
-    last Mark.limits(mark) returned limits and options.limits == limits
-  }
-
-  // An update is always tried, but counts only if no earlier run was left when it began.
-  claim exec.run called
-  claim before Mark.kill_all(_, _) { exec.run never called }
-  claim succeeds
-    == ((last exec.run returned run and run.status is :exited(0))
-      and (not may_have_strays or last Mark.kill_all(mark, _) returned true))
-
-  // An edit can come just as one wait begins, and then has to sit through the next round's too.
-  is_alone = not may_have_strays or mark.kill_all(min(@timeout / 2, longest_wait_for_strays))
-
-  options = exec.Start {
-    output: :inherit,
-    error: :inherit,
-    // Nothing that the command starts may outlive it, and go on to overwrite a later update.
-    group: :tree(0s),
-    limits: mark.limits(),
-    input_permit: exec.any_input(),
-  }
-
-  input = "{json.encode(update)}\n"
-  ended = exec.run("{@program.setting()}", options, timeout: @timeout, input: input.bytes) catch e {
-    // The process that had to be killed may have been the one doing the update.
-    if e.result.status is :exited(_) { fail error.other("the command left a process running") }
-    fail e
-  }
-
-  match ended.status {
-    :exited(0) => if not is_alone { fail error.other("an earlier run may still be going") }
-    :exited(code) => fail error.other("the command exited with {code}")
-    else => fail error.other("the command was killed")
-  }
 }
