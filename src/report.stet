@@ -4,7 +4,7 @@ import zone { Zone }
 import ./book { Book }
 import ./changes { Aspect, Change }
 import ./hours { Instant }
-import ./menu { Item, Menu, ScheduledMenu }
+import ./menu { Item }
 import ./refusal { no_such_item }
 import ./resolve { Listing }
 import ./wording { change_text, moment_text, scheduled_text }
@@ -18,79 +18,6 @@ pub fn list_changes(book: Book, now: Instant, local: Zone) -> Text {
     ])
   for entry in book.waiting(now.moment) { rows.push(["waiting", scheduled_text(entry, local)]) }
   if rows.is_empty() { "no changes" } else { unicode.format_table(rows, []).trim_end() }
-}
-
-// Returns a line for each way in which a new change may do less or more than its author expects.
-pub fn caveats(book: Book, added: Change, now: Moment, local: Zone) -> List<Text> {
-  first_covered = book.first_covered(added.scope, added.hours, now)
-  covered =
-    book.menu_with_withdrawals(first_covered).filter((name, item) => added.scope.covers(name, item))
-  var lines = List<Text>()
-  for name, item in covered {
-    if resolve.asked_price(added.effect, item.price) < item.min {
-      lines.push("{name} is held at head office's minimum of {item.min}")
-    }
-
-    if added.effect is :available and not item.is_available {
-      lines.push("{name} stays unavailable, since head office has withdrawn it")
-    }
-  }
-
-  // None of these has ended, since adding a change forgets those that have.
-  rivals = book.changes.filter(
-    other => other.effect.aspect() == added.effect.aspect()
-      and covered.any((name, item) => other.scope.covers(name, item))
-  )
-  for rival in rivals {
-    if rival.outranks(added) {
-      lines.push("a narrower change wins during its own hours: {change_text(rival, local)}")
-    }
-  }
-
-  for rival in rivals {
-    if added.outranks(rival) {
-      lines.push("during its own hours, it overrides: {change_text(rival, local)}")
-    }
-  }
-
-  for entry in book.waiting(first_covered) {
-    if not added.hours.has_ended(entry.starts) { lines.extend(held_under(entry, added)) }
-  }
-
-  lines
-}
-
-// Returns a line for each price from a new change that a later menu would hold at a bound.
-fn held_under(entry: ScheduledMenu, added: Change) -> List<Text> {
-  entry.menu.filter_map((name, item) => {
-    if not added.scope.covers(name, item) { return none }
-    asked = resolve.asked_price(added.effect, item.price)
-    if item.min <= asked <= item.max { return none }
-    bound = if asked < item.min { "minimum of {item.min}" } else { "maximum of {item.max}" }
-    "{name} is held at head office's {bound}, under menu #{entry.id}"
-  })
-}
-
-// A file that was cut off between rows looks like a shorter menu, so its author has to be told.
-pub fn dropped_items(menu: Menu, replacement: Menu) -> List<Text> {
-  var lines = List<Text>()
-  for name, _ in menu {
-    if not replacement.has(name) { lines.push("dropped: {name}") }
-  }
-
-  lines
-}
-
-// An old file can end a recall by mistake, so its author has to be told.
-pub fn offered_again(book: Book, menu: Menu, now: Moment) -> List<Text> {
-  menu.filter_map((name, item) => {
-    if item.is_available and book.is_withdrawn(name, now) { "offered again: {name}" } else { none }
-  })
-}
-
-// These will replace a menu that takes over at `starts`, so its author has to be told.
-pub fn still_to_come(book: Book, starts: Moment, local: Zone) -> List<Text> {
-  book.waiting(starts).map(entry => "still to come: {scheduled_text(entry, local)}")
 }
 
 pub fn preview(book: Book, at: Instant, local: Zone) -> Text {

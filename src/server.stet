@@ -6,6 +6,7 @@ import streams
 import tasks
 import zone { Zone }
 import ./book { Book }
+import ./confirmation
 import ./home { Home }
 import ./hours { Instant }
 import ./menu { Name }
@@ -13,9 +14,8 @@ import ./progress { Progress }
 import ./protocol { Cancellation, Draft, Publication, Reply, Request, Withdrawal }
 import ./refusal { Refusal, refuse }
 import ./report
-import ./times
 import ./store { Latest }
-import ./wording
+import ./times
 
 const max_clients = 64
 const client_timeout = 10s
@@ -231,17 +231,14 @@ fn Server.publish(self, publication: Publication) -> Text {
   store.update(@home, (edit book) => {
     now = Clock.now()
     starts = @start_of(publication.from, now)
-    dropped = report.dropped_items(book.menu_as_published(starts), publication.menu)
-    offered_again = report.offered_again(book, publication.menu, now)
-    heading = if starts > now {
+    warnings = confirmation.menu_warnings(book, publication.menu, starts, now, @local)
+    if starts > now {
       entry = book.schedule(publication.menu, starts, publication.author, now)
-      "scheduled {wording.scheduled_text(entry, @local)}"
+      confirmation.scheduled(entry, warnings, @local)
     } else {
       book.publish(publication.menu, now)
-      "{publication.author} published a {wording.menu_text(publication.menu)}"
+      confirmation.published(publication.menu, publication.author, warnings)
     }
-
-    with_details(heading, dropped + offered_again + report.still_to_come(book, starts, @local))
   })
 }
 
@@ -253,7 +250,7 @@ fn Server.withdraw(self, withdrawal: Withdrawal) -> Text {
 
   store.update(@home, (edit book) => {
     book.withdraw(withdrawal.item, Clock.now())
-    "{withdrawal.author} withdrew {withdrawal.item}"
+    confirmation.withdrew(withdrawal.item, withdrawal.author)
   })
 }
 
@@ -264,8 +261,8 @@ fn Server.add(self, draft: Draft) -> Text {
     now = Clock.now()
     hours = draft.when.read(now, @local)
     change = book.add_change(draft.scope, draft.effect, hours, draft.author, now)
-    caveats = report.caveats(book, change, now, @local)
-    with_details("added {wording.change_text(change, @local)}", caveats)
+    warnings = confirmation.change_warnings(book, change, now, @local)
+    confirmation.added(change, warnings, @local)
   })
 }
 
@@ -277,14 +274,10 @@ fn Server.cancel(self, cancellation: Cancellation, is_head_office: Bool) -> Text
     if book.cancel_menu(cancellation.id, now) is some(entry) {
       // A refusal discards this copy of the book.
       if not is_head_office { fail refuse("only head office's user may cancel a menu") }
-      return "{cancellation.author} canceled {wording.scheduled_text(entry, @local)}"
+      return confirmation.canceled_menu(entry, cancellation.author, @local)
     }
 
     change = book.cancel_change(cancellation.id, now)
-    "{cancellation.author} canceled {wording.change_text(change, @local)}"
+    confirmation.canceled_change(change, cancellation.author, @local)
   })
-}
-
-fn with_details(heading: Str, details: [Text]) -> Text {
-  heading + details.map(line => "\n  {line}").join("")
 }
