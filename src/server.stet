@@ -37,13 +37,13 @@ spec fn Server.is_serving_head_office(self) -> Bool {
 }
 
 fn Server.serve_client(self, client: net.Conn) {
-  // Whatever another user asks for, head office's menus stay as they were.
+  // Whatever another user asks for, head office's menus and withdrawals stay as they were.
   claim before store.commit(_, book, _) {
     @is_serving_head_office()
       or (last Latest.book returned was and book.has_same_menus_and_withdrawals(was))
   }
 
-  claim before Server.answer(_, _, may_publish) { may_publish == @is_serving_head_office() }
+  claim before Server.answer(_, _, is_head_office) { is_head_office == @is_serving_head_office() }
 
   // This has to come from the kernel, since a request can name any author.
   is_head_office =
@@ -167,14 +167,8 @@ fn Server.answer(self, request: Request, is_head_office: Bool) -> Text {
   }
 
   match request {
-    :publish(publication) => {
-      if not is_head_office { fail refuse("only head office's user may publish the menu") }
-      @publish(publication)
-    }
-    :withdraw(withdrawal) => {
-      if not is_head_office { fail refuse("only head office's user may withdraw an item") }
-      @withdraw(withdrawal)
-    }
+    :publish(publication) => @publish(publication, is_head_office)
+    :withdraw(withdrawal) => @withdraw(withdrawal, is_head_office)
     :add(draft) => @add(draft)
     :cancel(cancellation) => @cancel(cancellation, is_head_office)
     :status => Progress.text(@local)
@@ -215,7 +209,12 @@ fn Server.start_of(self, from: Str?, now: Moment) -> Moment {
   if from is some(text) { max(now, times.read_start_moment(text, now, @local)) } else { now }
 }
 
-fn Server.publish(self, publication: Publication) -> Text {
+// Each edit that's only for head office calls this before it alters the book.
+fn require_head_office(is_head_office: Bool, action: Str) {
+  if not is_head_office { fail refuse("only head office's user may {action}") }
+}
+
+fn Server.publish(self, publication: Publication, is_head_office: Bool) -> Text {
   claim if succeeds { @has_published(publication) }
 
   // The menu takes over no sooner than was asked, displaces none that's due later, and ends the
@@ -228,6 +227,7 @@ fn Server.publish(self, publication: Publication) -> Text {
       and book.has_ended_withdrawals(was, publication.menu, starts, now)
   }
 
+  require_head_office(is_head_office, "publish the menu")
   store.update(@home, (edit book) => {
     now = Clock.now()
     starts = @start_of(publication.from, now)
@@ -242,12 +242,13 @@ fn Server.publish(self, publication: Publication) -> Text {
   })
 }
 
-fn Server.withdraw(self, withdrawal: Withdrawal) -> Text {
+fn Server.withdraw(self, withdrawal: Withdrawal, is_head_office: Bool) -> Text {
   claim if succeeds { @has_withdrawn(withdrawal) }
   claim before store.commit(_, book, _) {
     last Latest.book returned was and book.has_only_withdrawn(was, withdrawal.item)
   }
 
+  require_head_office(is_head_office, "withdraw an item")
   store.update(@home, (edit book) => {
     book.withdraw(withdrawal.item, Clock.now())
     confirmation.withdrew(withdrawal.item, withdrawal.author)
@@ -271,9 +272,13 @@ fn Server.cancel(self, cancellation: Cancellation, is_head_office: Bool) -> Text
 
   store.update(@home, (edit book) => {
     now = Clock.now()
+
+    // Anyone may cancel a change, and only the book can tell which kind of id this is.
+    if book.waiting(now).any(entry => entry.id == cancellation.id) {
+      require_head_office(is_head_office, "cancel a menu")
+    }
+
     if book.cancel_menu(cancellation.id, now) is some(entry) {
-      // A refusal discards this copy of the book.
-      if not is_head_office { fail refuse("only head office's user may cancel a menu") }
       return confirmation.canceled_menu(entry, cancellation.author, @local)
     }
 
